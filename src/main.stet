@@ -1,4 +1,4 @@
-// relay --scripts HOST:PORT
+// relay --scripts HOST:PORT --instrument HOST:PORT
 //
 // Lets several scripts share one instrument, each with its own settings. README.md has the
 // protocol.
@@ -7,22 +7,51 @@ import cli
 import net
 import tasks
 import server/listener
+import ./bench { Shared }
+import ./instrument
 import ./script
 
 data Options is cli.Cli {
-  scripts: net.Address,  // where the scripts connect
+  scripts: net.Address,     // where the scripts connect
+  instrument: net.Address,  // where the instrument dials in
 }
 
 // The exit code is 2 for a bad option, and 1 for any other failure.
 fn main() {
-  Options { scripts: address } = cli.read<Options>("relay")
+  options = cli.read<Options>("relay")
+  with Shared = bench.new() {
+    _ = tasks.all(() => serve_scripts(options.scripts), () => serve_instrument(options.instrument))
+  }
+}
+
+fn serve_scripts(address: net.Address) {
   has_listened = listener.serve(
     address.host,
     address.port,
     script.options,
     port => Console.line("listening for scripts on {address.line_with_port(port)}"),
     connection => script.handle_connection(edit connection),
-    script.send_goodbye,
+    send_goodbye,
   )
   if not has_listened { tasks.quit(1) }
+}
+
+fn serve_instrument(address: net.Address) {
+  has_listened = listener.serve(
+    address.host,
+    address.port,
+    instrument.options,
+    port => Console.line("listening for the instrument on {address.line_with_port(port)}"),
+    connection => instrument.handle_connection(edit connection),
+    send_goodbye,
+  )
+  if not has_listened { tasks.quit(1) }
+}
+
+fn send_goodbye(socket: net.Conn, reason: listener.EndReason) {
+  match reason {
+    :full => _ = Net.write(socket, "error full\n")
+    :too_long => _ = Net.write(socket, "error too-long\n")
+    :draining | :idle | :stopped(_) | :closed | :aborted => {}
+  }
 }

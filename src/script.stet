@@ -1,11 +1,14 @@
 // Serves one script's connection. The script's setup belongs to this task, so no other script can
 // change it.
-import net
+import shared_state
 import tasks
 import server/listener
+import ./bench { Shared }
+import ./catalog { Catalog }
 import ./setup { Setup, max_settings }
 
-const max_line_size = 16 << 10  // This is enough to name every setting at once.
+const max_line_size = 16 << 10           // This is enough to name every setting at once.
+const max_remembered = 2 * max_settings  // This leaves room for misspelled names.
 
 pub const options: listener.Options = listener.Options {
   // A script may pause for hours, and still expects its settings to be there.
@@ -13,10 +16,10 @@ pub const options: listener.Options = listener.Options {
   read_timeout: 60s,
   memory_per_connection: 64 << 10,
   shutdown_timeout: 4s,
-  limits: tasks.Limits { cpu: :per_slice(10s), memory: 4 << 20 },
+  limits: tasks.Limits { cpu: :per_slice(10s), memory: 8 << 20 },
 }
 
-type Command = set(Setup) | reset | show
+type Command = set(Setup) | reset | show | show_table
 
 fn parse_command(line: [u8]) -> Command? {
   words = (try line.utf8()).words().list()
@@ -24,6 +27,7 @@ fn parse_command(line: [u8]) -> Command? {
     ["set", _, ..] => :set(try setup.parse(words[1..]))
     ["reset"] => :reset
     ["show"] => :show
+    ["table"] => :show_table
     else => none
   }
 }
@@ -41,24 +45,38 @@ pub fn handle_connection(edit connection: listener.Connection) {
     reply = match command {
       :set(changes) => {
         for setting, value in changes { wanted[setting] = value }
-        if wanted.size > max_settings { return connection.send("error too-many-settings\n") }
-        "ok"
+        if wanted.size > max_remembered { return connection.send("error too-many-settings\n") }
+        acknowledge(edit wanted)
       }
       :reset => {
         wanted = Setup()
-        "ok"
+        acknowledge(edit wanted)
       }
-      :show => setup.format("setup", wanted)
+      :show => {
+        if current_catalog() is some(current) { current.fill_defaults(edit wanted) }
+        setup.format("setup", wanted)
+      }
+      :show_table => describe_table()
     }
 
     connection.send("{reply}\n")
   }
 }
 
-pub fn send_goodbye(socket: net.Conn, reason: listener.EndReason) {
-  match reason {
-    :full => _ = Net.write(socket, "error full\n")
-    :too_long => _ = Net.write(socket, "error too-long\n")
-    :draining | :idle | :stopped(_) | :closed | :aborted => {}
-  }
+fn current_catalog() -> Frozen<Catalog>? { shared_state.read(Shared, state => state.catalog) }
+
+// The defaults are copied into the script's setup, so that they stay put even if the instrument
+// comes back with different ones.
+fn acknowledge(edit wanted: Setup) -> Text {
+  current = current_catalog() else return "warning no-instrument"
+  current.fill_defaults(edit wanted)
+  if current.problem(wanted) is some(problem) { "warning {problem.describe()}" } else { "ok" }
+}
+
+fn describe_table() -> Text {
+  lines = (current_catalog() else return "error no-instrument").lines()
+  var text = "table {lines.size}"
+  for line in lines { text.add("\n{line}") }
+
+  text
 }

@@ -1,0 +1,67 @@
+// Serves the instrument's connection, from the table that it dials in with until it's lost.
+import shared_state
+import tasks
+import server/listener
+import ./bench { Shared }
+import ./catalog { BadTable, Catalog }
+import ./setup { Setup }
+
+const max_table_size = 256 << 10
+
+pub const options: listener.Options = listener.Options {
+  max_connections: 8,  // Only one is the instrument. The others are read, and told why they're not.
+  memory_per_connection: 8 << 20,
+  shutdown_timeout: 4s,
+  limits: tasks.Limits { cpu: :per_slice(10s), memory: 256 << 20 },
+}
+
+// However the connection ends, even in a panic, this is dropped and frees the instrument's place.
+unique type Attachment {} cleanup detach()
+
+fn detach() {
+  shared_state.change(Shared, (state, _) => state.detach())
+  Log.line("the instrument is gone")
+}
+
+pub fn handle_connection(edit connection: listener.Connection) {
+  (offered, _) = read_table(edit connection) catch BadTable { reason } {
+    Log.line("refused an instrument's table: {reason}")
+    return connection.send("error {reason}\n")
+  }
+
+  if not shared_state.change(Shared, (state, _) => state.attach(offered)) {
+    return connection.send("error already-connected\n")
+  }
+
+  _attachment = Attachment {}
+  Log.line("an instrument dialed in, with {offered.settings.size} settings")
+  connection.send("ok\n")
+  connection.idle_timeout = forever
+  connection.mark_idle()
+  _ = connection.read_line(max_table_size)
+}
+
+// Returns the table, and the settings that the instrument has now.
+fn read_table(edit connection: listener.Connection) -> (Frozen<Catalog>, Setup) {
+  var offered = Catalog(), room = max_table_size
+  connection.mark_idle()
+  loop {
+    bytes = connection.read_line(max_table_size)
+    room -= bytes.size + 1
+    if room < 0 { fail BadTable { reason: "too-long" } }
+    line = bytes.utf8() else fail BadTable { reason: "bad-line" }
+    words = line.words().list()
+    match words {
+      [] => {}
+      ["ready", ..] => {
+        position = setup.parse(words[1..]) else fail BadTable { reason: "bad-line" }
+        if offered.problem(position) is some(problem) {
+          fail BadTable { reason: problem.describe() }
+        }
+
+        return (Frozen.of(offered), position)
+      }
+      else => offered.add_line(line)
+    }
+  }
+}
