@@ -1,0 +1,138 @@
+import random
+import ./fixtures { catalog_of, light_meter, setup_of }
+
+fn steps_between(lines: Str, from: Str, to: Str) -> Text {
+  rules = catalog_of(lines)
+  var start = setup_of(from), goal = setup_of(to)
+  rules.fill_defaults(edit start)
+  rules.fill_defaults(edit goal)
+  route = plan(rules, start, goal) catch e { return e.name }
+  "{route.steps.map(step => "{step.setting}={step.value}").join(" ")} in {route.time.ms()}"
+}
+
+expect steps_between(light_meter, "range=low", "range=low") == " in 0"
+
+test "the filter goes in before the range is lowered, and comes out after it's raised" {
+  bright = "shutter=open"
+  dim = "shutter=open range=low filter=dark"
+  expect steps_between(light_meter, bright, dim) == "filter=dark range=low in 1200"
+  expect steps_between(light_meter, dim, bright) == "range=high filter=clear in 1200"
+}
+
+test "a setting that's already right is moved out of the way, and put back" {
+  lines = """
+    setting lamp 500 a b
+    setting detector 300 a b
+    setting shutter 50 open closed
+    forbid lamp=a detector=b shutter=open
+    forbid lamp=b detector=a shutter=open
+    """
+  expect steps_between(lines, "", "lamp=b detector=b")
+    == "shutter=closed lamp=b detector=b shutter=open in 900"
+}
+
+test "two allowed setups may have no route between them" {
+  lines = "setting x 1 a b\nsetting y 1 a b\nforbid x=a y=b\nforbid x=b y=a"
+  expect steps_between(lines, "", "x=b y=b") == "unreachable"
+}
+
+// ## Against a plain model
+
+// A table in numbers. A position is one value for each setting, and -1 in a rule matches any.
+data World { sizes: List<Int>, times: List<Int>, rules: List<List<Int>> }
+
+fn random_world(edit rng: random.Rng) -> World {
+  sizes = List.filled_by(2 + rng.below(3), _ => 2 + rng.below(3))
+  least_named = 1 + rng.below(2)
+  rules = List.filled_by(rng.below(24), _ => sizes.map(size => if rng.below(3) == 0 {
+    -1
+  } else {
+    rng.below(size)
+  }))
+
+  World {
+    sizes,
+    times: sizes.map(_ => rng.below(4) * rng.below(4)),
+    rules: rules.filter(rule => rule.count(value => value >= 0) >= least_named),
+  }
+}
+
+fn words_of(values: [Int]) -> Text {
+  List.filled_by(values.size, i => if values[i] < 0 { "" } else { "s{i}={values[i]}" }).join(" ")
+}
+
+fn World.lines(self) -> Text {
+  settings = List.filled_by(
+    @sizes.size,
+    i => "setting s{i} {@times[i]} {List.filled_by(@sizes[i], value => "{value}").join(" ")}",
+  )
+
+  (settings + @rules.map(rule => "forbid {words_of(rule)}")).join("\n")
+}
+
+fn World.allows(self, position: [Int]) -> Bool {
+  not @rules.any(rule => every i in 0..rule.size { rule[i] < 0 or rule[i] == position[i] })
+}
+
+// The least time to each position that can be reached, found by improving until nothing improves.
+fn World.least_times(self, start: [Int]) -> Map<List<Int>, Int> {
+  var least = Map.of_pairs([(copy start, 0)])
+  loop {
+    before = copy least
+    for position, time in before {
+      for i, size in @sizes {
+        for value in 0..size {
+          var next = copy position
+          next[i] = value
+          is_better = time + @times[i] < (least.get(next) else Int.max_value())
+          if is_better and @allows(next) { least[next] = time + @times[i] }
+        }
+      }
+    }
+
+    if least == before { return least }
+  }
+}
+
+// Takes the steps, expecting each to be allowed, and returns where they end and how long they took.
+fn World.walk(self, start: [Int], steps: [Choice]) -> (List<Int>, Int) {
+  var position = copy start, time = 0
+  for step in steps {
+    i = step.setting[1..].to_int() else panic("not a setting")
+    value = step.value.to_int() else panic("not a value")
+    expect value < @sizes[i] and value != position[i]
+    position[i] = value
+    time += @times[i]
+    expect @allows(position)
+  }
+
+  (position, time)
+}
+
+// The worlds are small and crowded with rules, so that many routes need a detour or don't exist.
+test "a route is found whenever there is one, and it's safe and the quickest" {
+  var rng = random.new(1), detours = 0, dead_ends = 0
+  for _ in 0..10_000 {
+    world = random_world(edit rng)
+    start = world.sizes.map(size => rng.below(size))
+    if not world.allows(start) { continue }
+
+    rules = catalog_of(world.lines())
+    least = world.least_times(start)
+    for _ in 0..10 {
+      goal = world.sizes.map(size => rng.below(size))
+      if not world.allows(goal) { continue }
+      route = plan(rules, setup_of(words_of(start)), setup_of(words_of(goal))) catch e {
+        expect e is :unreachable and not least.has(goal)
+        dead_ends += 1
+        continue
+      }
+
+      expect world.walk(start, route.steps) == (goal, least[goal])
+      expect route.time.ms() == least[goal]
+      if Set.of(route.steps.map(step => step.setting)).size < route.steps.size { detours += 1 }
+    }
+  }
+
+  expect detours > 100 and dead_ends > 100
+}

@@ -1,0 +1,105 @@
+// Finds the quickest way to turn some dials, one at a time, past forbidden combinations. It's an A*
+// search over their positions. It knows settings and values only by number (route.stet).
+
+// A turn takes `change_time`, whichever of its `stops` the dial goes to.
+pub data Dial { change_time: Duration, start: u32, goal: u32, stops: List<u32> }
+
+// One dial at one value.
+pub data Stop { dial: Size, value: u32 }
+
+pub data Puzzle { dials: List<Dial>, forbidden: List<List<Stop>> }
+
+// With `too_hard` the search gave up, and there may be a route after all.
+pub type NoRoute = unreachable | too_hard
+
+// Some tables need more steps than could ever be searched, so the work is limited. Its unit is one
+// look at one dial, and the whole of it takes about a tenth of a second.
+const max_work = 20_000_000
+const work_to_store_a_position = 100
+
+// Time comes first. Counting turns too keeps a dial that takes no time from being turned for
+// nothing.
+data Cost is Ordered { time: Duration = 0s, turns: Int = 0 }
+
+fn Cost.plus(self, other: Cost) -> Cost {
+  Cost { time: @time + other.time, turns: @turns + other.turns }
+}
+
+// The cheapest way that's known to a position: the position before it, by its index, and the turn.
+data Visit { cost: Cost, came_by: (Int, Stop)? }
+
+// A position to explore. Among equally good ones, the nearest to the goal comes first.
+data Lead is Ordered { least_total: Cost, turns_left: Int, index: Int, cost: Cost }
+
+// Returns the turns to make, in order. The dials have to start in a position that's allowed.
+pub fn Puzzle.solve(self) -> List<Stop> fails NoRoute {
+  start = @dials.map(dial => dial.start)
+  work_per_position = @dials.size + @forbidden.sum(combination => combination.size)
+  var visits = Map<List<u32>, Visit>(), leads = Heap<Lead>(), work = 0
+  visits[start] = Visit { cost: Cost {}, came_by: none }
+  leads.push(@lead(start, 0, Cost {}), (a, b) => a < b)
+
+  while leads.pop((a, b) => a < b) is some(lead) {
+    if lead.cost != visits.value_at(lead.index).cost { continue }  // A cheaper way has been found.
+    if lead.turns_left == 0 { return turns_to(visits, lead.index) }
+
+    position = copy visits.key_at(lead.index)
+    work += work_per_position
+    for turn in @allowed_turns(position) {
+      work += @dials.size + work_to_store_a_position
+      if work > max_work { fail NoRoute.too_hard }
+
+      var next = copy position
+      next[turn.dial] = turn.value
+      cost = lead.cost.plus(Cost { time: @dials[turn.dial].change_time, turns: 1 })
+      if visits.get(next) is some(known) and known.cost <= cost { continue }
+
+      visit = Visit { cost, came_by: (lead.index, turn) }
+      index = visits.position_or_insert(next, visit)
+      visits.value_at(index) = visit
+      leads.push(@lead(next, index, cost), (a, b) => a < b)
+    }
+  }
+
+  fail NoRoute.unreachable
+}
+
+// Each dial that isn't at its goal needs at least one more turn.
+fn Puzzle.lead(self, position: [u32], index: Int, cost: Cost) -> Lead {
+  var left = Cost {}
+  for i, dial in @dials {
+    if position[i] != dial.goal { left = left.plus(Cost { time: dial.change_time, turns: 1 }) }
+  }
+
+  Lead { least_total: cost.plus(left), turns_left: left.turns, index, cost }
+}
+
+// A turn is blocked if it's all that some forbidden combination lacks.
+fn Puzzle.allowed_turns(self, position: [u32]) -> List<Stop> {
+  var blocked = Set<Stop>()
+  for combination in @forbidden {
+    if combination.count(stop => position[stop.dial] != stop.value) == 1 {
+      for stop in combination { blocked.add(stop) }
+    }
+  }
+
+  var turns = List<Stop>()
+  for i, dial in @dials {
+    for value in dial.stops {
+      turn = Stop { dial: i, value }
+      if value != position[i] and not blocked.has(turn) { turns.push(turn) }
+    }
+  }
+
+  turns
+}
+
+fn turns_to(visits: Map<List<u32>, Visit>, end: Int) -> List<Stop> {
+  var turns = List<Stop>(), index = end
+  while visits.value_at(index).came_by is some((previous, turn)) {
+    turns.push(turn)
+    index = previous
+  }
+
+  turns.reversed()
+}
