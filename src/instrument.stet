@@ -4,7 +4,10 @@ import tasks
 import server/listener
 import ./bench { Shared }
 import ./catalog { BadTable, Catalog }
-import ./setup { Setup }
+import ./link { Broken, Link }
+import ./meter { Meter }
+import ./setup
+import ./turns
 
 const max_table_size = 256 << 10
 
@@ -19,30 +22,38 @@ pub const options: listener.Options = listener.Options {
 unique type Attachment {} cleanup detach()
 
 fn detach() {
-  shared_state.change(Shared, (state, _) => state.detach())
+  shared_state.change(Shared, (state, tx) => state.detach(edit tx))
   Log.line("the instrument is gone")
 }
 
-pub fn handle_connection(edit connection: listener.Connection) {
-  (offered, _) = read_table(edit connection) catch BadTable { reason } {
+pub fn handle_connection(edit connection: listener.Connection, reply_timeout: Duration) {
+  var meter = read_table(edit connection) catch BadTable { reason } {
     Log.line("refused an instrument's table: {reason}")
     return connection.send("error {reason}\n")
   }
 
-  if not shared_state.change(Shared, (state, _) => state.attach(offered)) {
+  if not shared_state.change(Shared, (state, _) => state.attach(meter.catalog)) {
     return connection.send("error already-connected\n")
   }
 
   _attachment = Attachment {}
-  Log.line("an instrument dialed in, with {offered.settings.size} settings")
+  Log.line("an instrument dialed in, with {meter.position.size} settings")
   connection.send("ok\n")
   connection.idle_timeout = forever
-  connection.mark_idle()
-  _ = connection.read_line(max_table_size)
+  var link = Link(reply_timeout)
+  turns.serve(edit connection, edit link, edit meter) catch Broken(why) {
+    reason = match why {
+      :no_reply => "no-reply"
+      :bad_reply => "bad-reply"
+    }
+
+    Log.line("hanging up on the instrument: {reason}")
+    connection.send("error {reason}\n")
+  }
 }
 
-// Returns the table, and the settings that the instrument has now.
-fn read_table(edit connection: listener.Connection) -> (Frozen<Catalog>, Setup) {
+// Reads the table, which ends with the settings that the instrument has now.
+fn read_table(edit connection: listener.Connection) -> Meter {
   var offered = Catalog(), room = max_table_size
   connection.mark_idle()
   loop {
@@ -59,7 +70,7 @@ fn read_table(edit connection: listener.Connection) -> (Frozen<Catalog>, Setup) 
           fail BadTable { reason: problem.describe() }
         }
 
-        return (Frozen.of(offered), position)
+        return Meter(Frozen.of(offered), position)
       }
       else => offered.add_line(line)
     }

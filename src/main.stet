@@ -1,4 +1,4 @@
-// relay --scripts HOST:PORT --instrument HOST:PORT
+// relay --scripts HOST:PORT --instrument HOST:PORT [OPTIONS]
 //
 // Lets several scripts share one instrument, each with its own settings. README.md has the
 // protocol.
@@ -12,15 +12,21 @@ import ./instrument
 import ./script
 
 data Options is cli.Cli {
-  scripts: net.Address,     // where the scripts connect
-  instrument: net.Address,  // where the instrument dials in
+  scripts: net.Address,          // where the scripts connect
+  instrument: net.Address,       // where the instrument dials in
+  reply_timeout: Timeout = 30s,  // how long the instrument has to reply, on top of a change's time
 }
+
+type Timeout = Duration where it > 0s
 
 // The exit code is 2 for a bad option, and 1 for any other failure.
 fn main() {
   options = cli.read<Options>("relay")
   with Shared = bench.new() {
-    _ = tasks.all(() => serve_scripts(options.scripts), () => serve_instrument(options.instrument))
+    _ = tasks.all(
+      () => serve_scripts(options.scripts),
+      () => serve_instrument(options.instrument, options.reply_timeout),
+    )
   }
 }
 
@@ -36,13 +42,13 @@ fn serve_scripts(address: net.Address) {
   if not has_listened { tasks.quit(1) }
 }
 
-fn serve_instrument(address: net.Address) {
+fn serve_instrument(address: net.Address, reply_timeout: Duration) {
   has_listened = listener.serve(
     address.host,
     address.port,
     instrument.options,
     port => Console.line("listening for the instrument on {address.line_with_port(port)}"),
-    connection => instrument.handle_connection(edit connection),
+    connection => instrument.handle_connection(edit connection, reply_timeout),
     send_goodbye,
   )
   if not has_listened { tasks.quit(1) }

@@ -26,6 +26,13 @@ fn expect_goodbye(connection: Str, text: Str, goodbye: Str) {
   close(connection)
 }
 
+fn receive(connection: Str) -> Text { send(connection, "") }
+
+// Sends text, and doesn't stay for a reply that's slow to come.
+fn post(connection: Str, text: Str) -> Text {
+  write_bytes(connection, text, 10ms).bytes().utf8_lossy()
+}
+
 fn dial_in(lines: Str = light_meter, position: Str = at_rest) {
   connect_to("meter", 7001)
   expect send("meter", "{lines}\nready {position}\n") == "ok\n"
@@ -127,7 +134,114 @@ test "of the instruments that dial in at once, one is taken" with scenarios {
   })
 }
 
+// ## Measuring
+
+test "each script's settings are restored in a safe order before its measurement" with scenarios {
+  with_relay(() => {
+    dial_in(position: "range=high filter=clear shutter=open units=lux")
+    expect post("ann", "set range=low filter=dark shutter=open\nmeasure\n") == "ok\n"
+    expect post("bob", "set shutter=open\nmeasure\n") == "ok\n"
+    expect receive("meter") == "set 1 filter=dark\n"
+    expect send("meter", "ok 1\n") == "set 2 range=low\n"
+    expect send("meter", "ok 2\n") == "measure 3\n"
+    expect send("meter", "reading 3 0.02 lux\n") == "set 4 range=high\n"
+    expect send("meter", "ok 4\n") == "set 5 filter=clear\n"
+    expect send("meter", "ok 5\n") == "measure 6\n"
+    expect send("meter", "failed 6 too bright\n") == ""
+    expect receive("ann") == "reading 0.02 lux\n"
+    expect receive("bob") == "error failed too bright\n"
+  })
+}
+
+test "nothing is measured for a script whose last request can't be met" with scenarios {
+  with_relay(() => {
+    expect send("ann", "measure\n") == "error no-instrument\n"
+    dial_in("setting x 1 a b\nsetting y 1 a b\nforbid x=a y=b\nforbid x=b y=a", "x=a y=a")
+    expect send("ann", "set x=c\nmeasure\n")
+      == "warning unknown-value x=c\nerror unknown-value x=c\n"
+    expect send("ann", "set x=b\nmeasure\n")
+      == "warning forbidden x=b y=a\nerror forbidden x=b y=a\n"
+    expect send("ann", "set y=b\nmeasure\n") == "ok\nerror unreachable\n"
+    expect receive("meter") == ""
+  })
+}
+
+test "a rejected change is sent again next time, and an accepted one isn't" with scenarios {
+  with_relay(() => {
+    dial_in()
+    expect post("ann", "set range=low filter=dark\nmeasure\nmeasure\n") == "ok\n"
+    expect receive("meter") == "set 1 range=low\n"
+    expect send("meter", "ok 1\n") == "set 2 filter=dark\n"
+    expect send("meter", "rejected 2 wheel stuck\n") == "set 3 filter=dark\n"
+    expect receive("ann") == "error rejected filter=dark wheel stuck\n"
+    expect send("meter", "ok 3\n") == "measure 4\n"
+  })
+}
+
+test "after an unclear reply, the instrument has to say again how it's set" with scenarios {
+  with_relay(() => {
+    for reply in ["ok 2", "ok", "ok 1 but", "reading 1 5", "done 1"] {
+      dial_in()
+      expect post("ann", "set units=watts\nmeasure\n") == "ok\n"
+      expect post("bob", "measure\n") == ""
+      expect receive("meter") == "set 1 units=watts\n"
+      expect_goodbye("meter", "{reply}\n", "error bad-reply\n")
+      expect receive("ann") == "error instrument-lost\n"
+      expect receive("bob") == "error instrument-lost\n"
+    }
+
+    dial_in()
+    expect_goodbye("meter", "ok 1\n", "error bad-reply\n")
+  })
+}
+
+test "a change gets its own time and the reply timeout, however the reply trickles" with scenarios {
+  with_relay(() => {
+    dial_in("setting lamp 60000 off on", "lamp=off")
+    expect post("ann", "set lamp=on\nmeasure\n") == "ok\n"
+    wait(85s)
+    expect send("meter", "o") == "set 1 lamp=on\n"
+    expect receive("ann") == ""
+    wait(5s)
+    expect receive("ann") == "error instrument-lost\n"
+
+    // The change went through after all.
+    dial_in("setting lamp 60000 off on", "lamp=on")
+    expect post("ann", "measure\n") == ""
+    expect receive("meter") == "measure 1\n"
+  })
+}
+
+test "the reading of a script that left goes to nobody else" with scenarios {
+  with_relay(() => {
+    dial_in()
+    expect post("ann", "measure\n") == ""
+    close("ann")
+    expect post("bob", "measure\n") == ""
+    expect receive("meter") == "measure 1\n"
+    expect send("meter", "reading 1 for ann\n") == "measure 2\n"
+    expect post("meter", "reading 2 for bob\n") == ""
+    expect receive("bob") == "reading for bob\n"
+  })
+}
+
 // ## Stopping
+
+test "at a shutdown, the turn in progress finishes and the rest are told" with scenarios {
+  with_relay(() => {
+    dial_in()
+    expect post("ann", "measure\n") == ""
+    expect post("bob", "measure\n") == ""
+    expect receive("meter") == "measure 1\n"
+    _ = tasks.all(send_sigterm, () => {
+      wait(1s)
+      post("meter", "reading 1 5\n")
+    })
+
+    expect receive("ann") == "reading 5\n"
+    expect receive("bob") == "error instrument-lost\n"
+  })
+}
 
 test "a shutdown doesn't wait for an idle script or instrument" with scenarios {
   with_relay(() => {

@@ -3,7 +3,7 @@
 import shared_state
 import tasks
 import server/listener
-import ./bench { Shared }
+import ./bench { Answer, Shared, Ticket, answered }
 import ./catalog { Catalog }
 import ./setup { Setup, max_settings }
 
@@ -19,7 +19,7 @@ pub const options: listener.Options = listener.Options {
   limits: tasks.Limits { cpu: :per_slice(10s), memory: 8 << 20 },
 }
 
-type Command = set(Setup) | reset | show | show_table
+type Command = set(Setup) | reset | show | show_table | measure
 
 fn parse_command(line: [u8]) -> Command? {
   words = (try line.utf8()).words().list()
@@ -28,6 +28,7 @@ fn parse_command(line: [u8]) -> Command? {
     ["reset"] => :reset
     ["show"] => :show
     ["table"] => :show_table
+    ["measure"] => :measure
     else => none
   }
 }
@@ -52,8 +53,12 @@ pub fn handle_connection(edit connection: listener.Connection) {
         wanted = Setup()
         acknowledge(edit wanted)
       }
+      :measure => {
+        adopt_defaults(edit wanted)
+        measure(edit connection, wanted)
+      }
       :show => {
-        if current_catalog() is some(current) { current.fill_defaults(edit wanted) }
+        adopt_defaults(edit wanted)
         setup.format("setup", wanted)
       }
       :show_table => describe_table()
@@ -67,9 +72,13 @@ fn current_catalog() -> Frozen<Catalog>? { shared_state.read(Shared, state => st
 
 // The defaults are copied into the script's setup, so that they stay put even if the instrument
 // comes back with different ones.
+fn adopt_defaults(edit wanted: Setup) {
+  if current_catalog() is some(current) { current.fill_defaults(edit wanted) }
+}
+
 fn acknowledge(edit wanted: Setup) -> Text {
+  adopt_defaults(edit wanted)
   current = current_catalog() else return "warning no-instrument"
-  current.fill_defaults(edit wanted)
   if current.problem(wanted) is some(problem) { "warning {problem.describe()}" } else { "ok" }
 }
 
@@ -79,4 +88,48 @@ fn describe_table() -> Text {
   for line in lines { text.add("\n{line}") }
 
   text
+}
+
+// ## Measuring
+
+// However the connection ends, this is dropped and takes the request out of the line.
+unique type Place { ticket: Ticket } cleanup leave_line(ticket)
+
+fn leave_line(ticket: Ticket) {
+  shared_state.change(Shared, (state, _) => state.forget(ticket))
+}
+
+fn measure(edit connection: listener.Connection, wanted: Setup) -> Text {
+  connection.flush()
+  ticket = shared_state.change(Shared, (state, tx) => state.submit(edit tx, wanted)) catch refusal {
+    return match refusal {
+      :no_instrument => "error no-instrument"
+      :unfit(problem) => "error {problem.describe()}"
+    }
+  }
+
+  place = Place { ticket }
+  loop {
+    if find_answer(place.ticket) is some(answer) { return describe(answer) }
+
+    // A script that has closed its sending side may still be reading, so it keeps its place.
+    _ = connection.wait_for(answered.derive(ticket), forever, () => find_answer(ticket) is not none)
+  }
+}
+
+fn find_answer(ticket: Ticket) -> Answer? {
+  shared_state.read(Shared, state => state.answer_for(ticket))
+}
+
+fn describe(answer: Answer) -> Text {
+  match answer {
+    :served(:measured(:reading(text))) => "reading {text}"
+    :served(:measured(:failed(reason))) => "error failed {reason}".trim_end()
+    :served(:rejected(step, reason)) => {
+      "error rejected {step.setting}={step.value} {reason}".trim_end()
+    }
+    :no_route(:unreachable) => "error unreachable"
+    :no_route(:too_hard) => "error too-hard"
+    :instrument_lost => "error instrument-lost"
+  }
 }

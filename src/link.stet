@@ -1,0 +1,75 @@
+// The commands that the relay sends to the instrument, one at a time. Each has a number that its
+// reply has to repeat, so a stray or repeated `ok` can't confirm a change that wasn't made.
+import tasks
+import server/listener { Connection }
+import ./setup { Choice }
+
+const max_reply_size = 16 << 10
+
+// After this, there's no knowing what state the instrument is in, so it has to dial in again.
+pub type Broken = no_reply | bad_reply
+
+pub type Verdict = accepted | rejected(reason: Text)
+pub type Measurement = reading(Text) | failed(reason: Text)
+
+pub type Link { reply_timeout: Duration, last_number: Int = 0 }
+
+pub fn Link.new(reply_timeout: Duration) -> Link { Link { reply_timeout } }
+
+pub fn Link.change(
+  edit self,
+  edit connection: Connection,
+  choice: Choice,
+  change_time: Duration,
+) -> Verdict {
+  match @exchange(edit connection, "set", " {choice.setting}={choice.value}", change_time) {
+    Reply { word: "ok", text: "" } => :accepted
+    Reply { word: "rejected", text } => :rejected(text)
+    else => fail Broken.bad_reply
+  }
+}
+
+pub fn Link.measure(edit self, edit connection: Connection) -> Measurement {
+  match @exchange(edit connection, "measure", "", 0s) {
+    Reply { word: "reading", text } if text != "" => :reading(text)
+    Reply { word: "failed", text } => :failed(text)
+    else => fail Broken.bad_reply
+  }
+}
+
+data Reply { word: Text, text: Text }
+
+// The instrument gets the reply timeout on top of the time that the command is `expected` to take.
+fn Link.exchange(
+  edit self,
+  edit connection: Connection,
+  word: Str,
+  rest: Str,
+  expected: Duration,
+) -> Reply {
+  @last_number += 1
+  connection.send("{word} {@last_number}{rest}\n")
+  connection.flush()
+  line = tasks.limit_waits(
+    expected + @reply_timeout,
+    () => connection.read_line(max_reply_size),
+  ) catch :idle {
+    fail Broken.no_reply
+  }
+
+  parse_reply(line, @last_number) else fail Broken.bad_reply
+}
+
+// Reads `WORD NUMBER [TEXT]`. The text goes on to a script, where a control character such as CR
+// could pass for the end of the answer.
+fn parse_reply(line: [u8], number: Int) -> Reply? {
+  if line.any(byte => byte < ' ' and byte != '\t') { return none }
+  (word, rest) = (try line.utf8()).cut(' ')
+  (echoed, text) = (try rest).cut(' ')
+  if echoed != "{number}" { return none }
+  Reply { word, text: (text else "").trim() }
+}
+
+expect parse_reply("reading 7 1.5 lux", 7) == Reply { word: "reading", text: "1.5 lux" }
+expect parse_reply("ok 7", 7) == Reply { word: "ok", text: "" }
+expect parse_reply(each("", "ok", "ok 6", "ok 77", "reading 7 1\r2"), 7) is none
