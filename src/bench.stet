@@ -14,7 +14,7 @@ pub const answered = tasks.Notify.new()  // Derive from it with a ticket.
 // Tickets count up, and are never used again, so an answer can't reach the wrong script.
 pub type Ticket = Int
 
-pub data Request { ticket: Ticket, wanted: Frozen<Setup> }
+pub data Request { ticket: Ticket, wanted: Frozen<Setup>, asked_at: MonotonicTime }
 
 pub type Answer = served(Outcome) | no_route(NoRoute) | instrument_lost
 
@@ -67,12 +67,18 @@ pub fn Bench.answer(edit self, edit tx: Tx, ticket: Ticket, take answer: Answer)
 
 pub type Refusal = no_instrument | unfit(Problem)
 
-pub fn Bench.submit(edit self, edit tx: Tx, wanted: Setup) -> Ticket fails Refusal {
+pub fn Bench.submit(edit self, edit tx: Tx, wanted: Setup, now: MonotonicTime) -> Ticket
+    fails Refusal {
   current = @catalog else fail Refusal.no_instrument
   if current.problem(wanted) is some(problem) { fail Refusal.unfit(problem) }
 
   @last_ticket += 1
-  @waiting.put(@last_ticket, Request { ticket: @last_ticket, wanted: Frozen.of(wanted) })
+  @waiting.put(@last_ticket, Request {
+    ticket: @last_ticket,
+    wanted: Frozen.of(wanted),
+    asked_at: now,
+  })
+
   tx.wake_all(request_added)
   @last_ticket
 }

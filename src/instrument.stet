@@ -4,7 +4,7 @@ import tasks
 import server/listener
 import ./bench { Shared }
 import ./catalog { BadTable, Catalog }
-import ./link { Broken, Link }
+import ./link { Broken }
 import ./meter { Meter }
 import ./setup
 import ./turns
@@ -26,7 +26,7 @@ fn detach() {
   Log.line("the instrument is gone")
 }
 
-pub fn handle_connection(edit connection: listener.Connection, reply_timeout: Duration) {
+pub fn handle_connection(edit connection: listener.Connection, timing: turns.Timing) {
   var meter = read_table(edit connection) catch BadTable { reason } {
     Log.line("refused an instrument's table: {reason}")
     return connection.send("error {reason}\n")
@@ -40,8 +40,7 @@ pub fn handle_connection(edit connection: listener.Connection, reply_timeout: Du
   Log.line("an instrument dialed in, with {meter.position.size} settings")
   connection.send("ok\n")
   connection.idle_timeout = forever
-  var link = Link(reply_timeout)
-  turns.serve(edit connection, edit link, edit meter) catch Broken(why) {
+  turns.serve(edit connection, edit meter, timing) catch Broken(why) {
     reason = match why {
       :no_reply => "no-reply"
       :bad_reply => "bad-reply"

@@ -10,22 +10,26 @@ import server/listener
 import ./bench { Shared }
 import ./instrument
 import ./script
+import ./turns { Timing }
 
 data Options is cli.Cli {
   scripts: net.Address,          // where the scripts connect
   instrument: net.Address,       // where the instrument dials in
-  reply_timeout: Timeout = 30s,  // how long the instrument has to reply, on top of a change's time
+  max_wait: Wait = 10s,          // how long a script may be passed over for closer setups
+  reply_timeout: Timeout = 30s,  // the instrument's time to reply, on top of a change's
 }
 
+type Wait = Duration where it >= 0s
 type Timeout = Duration where it > 0s
 
 // The exit code is 2 for a bad option, and 1 for any other failure.
 fn main() {
   options = cli.read<Options>("relay")
+  timing = Timing { max_wait: options.max_wait, reply_timeout: options.reply_timeout }
   with Shared = bench.new() {
     _ = tasks.all(
       () => serve_scripts(options.scripts),
-      () => serve_instrument(options.instrument, options.reply_timeout),
+      () => serve_instrument(options.instrument, timing),
     )
   }
 }
@@ -42,13 +46,13 @@ fn serve_scripts(address: net.Address) {
   if not has_listened { tasks.quit(1) }
 }
 
-fn serve_instrument(address: net.Address, reply_timeout: Duration) {
+fn serve_instrument(address: net.Address, timing: Timing) {
   has_listened = listener.serve(
     address.host,
     address.port,
     instrument.options,
     port => Console.line("listening for the instrument on {address.line_with_port(port)}"),
-    connection => instrument.handle_connection(edit connection, reply_timeout),
+    connection => instrument.handle_connection(edit connection, timing),
     send_goodbye,
   )
   if not has_listened { tasks.quit(1) }

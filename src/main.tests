@@ -225,6 +225,23 @@ test "the reading of a script that left goes to nobody else" with scenarios {
   })
 }
 
+// ## Taking turns
+
+test "a closer setup goes first, until someone has waited for the limit" with scenarios {
+  with_relay(() => {
+    dial_in()
+    expect post("ann", "measure\n") == ""
+    expect post("bob", "set filter=dark\nmeasure\n") == "ok\n"
+    expect post("cy", "measure\n") == ""
+    expect post("di", "measure\n") == ""
+    expect receive("meter") == "measure 1\n"
+    expect send("meter", "reading 1 for ann\n") == "measure 2\n"
+    wait(10s)
+    expect send("meter", "reading 2 for cy\n") == "set 3 filter=dark\n"
+    expect receive("cy") == "reading for cy\n"
+  })
+}
+
 // ## Stopping
 
 test "at a shutdown, the turn in progress finishes and the rest are told" with scenarios {

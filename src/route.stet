@@ -4,7 +4,7 @@ import ./search { Dial, NoRoute, Puzzle, Stop }
 import ./setup { Choice, Setup }
 
 // `time` is what the table says that the steps take.
-pub data Route { steps: List<Choice>, time: Duration }
+pub data Route { steps: List<Choice>, time: Duration } where time >= 0s
 
 // Both setups have to be ones that the table has no problem with.
 pub fn plan(rules: Catalog, from: Setup, to: Setup) -> Route fails NoRoute {
@@ -15,6 +15,16 @@ pub fn plan(rules: Catalog, from: Setup, to: Setup) -> Route fails NoRoute {
   }
 
   route
+}
+
+// No route is quicker than changing each setting that differs once.
+pub fn least_time(rules: Catalog, from: Setup, to: Setup) -> Duration {
+  var time = 0s
+  for name, setting in rules.settings {
+    if from[name] != to[name] { time += setting.change_time }
+  }
+
+  time
 }
 
 fn plan_settings(rules: Catalog, names: [Text], from: Setup, to: Setup) -> List<Choice>

@@ -101,7 +101,10 @@ fn leave_line(ticket: Ticket) {
 
 fn measure(edit connection: listener.Connection, wanted: Setup) -> Text {
   connection.flush()
-  ticket = shared_state.change(Shared, (state, tx) => state.submit(edit tx, wanted)) catch refusal {
+  ticket = shared_state.change(
+    Shared,
+    (state, tx) => state.submit(edit tx, wanted, Clock.monotonic()),
+  ) catch refusal {
     return match refusal {
       :no_instrument => "error no-instrument"
       :unfit(problem) => "error {problem.describe()}"

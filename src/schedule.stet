@@ -1,0 +1,61 @@
+// Decides whose turn is next. Every `line` here has the oldest request first.
+import ./bench { Request }
+import ./catalog { Catalog }
+import ./route { Route }
+import ./search { NoRoute }
+import ./setup { Setup }
+
+// A search can be slow, and the instrument is idle meanwhile, so only this many are made for a
+// turn.
+const max_routes_compared = 8
+
+// The request at `index` in the line can't be served.
+pub data Unroutable { index: Int, why: NoRoute }
+
+// The request at `index` in the line, and the way to its setup.
+pub data Plan { index: Int, route: Route }
+
+pub fn plan_for(rules: Catalog, position: Setup, line: [Request], index: Int) -> Plan
+    fails Unroutable {
+  claim if succeeds { result.index == index }
+
+  found = route.plan(rules, position, line[index].wanted) catch why {
+    fail Unroutable { index, why }
+  }
+
+  Plan { index, route: found }
+}
+
+// Returns the plan that takes the least time, and on a tie the oldest request's.
+pub fn closest(rules: Catalog, position: Setup, line: [Request]) -> Plan fails Unroutable {
+  require line.size > 0
+
+  estimates = List
+    .filled_by(line.size, index => (route.least_time(rules, position, line[index].wanted), index))
+    .sorted()
+  var best = plan_for(rules, position, line, estimates[0].1)
+  for (least_time, index) in estimates[1..].first_items(max_routes_compared - 1) {
+    if (least_time, index) > (best.route.time, best.index) { break }
+    other = plan_for(rules, position, line, index)
+    if (other.route.time, index) < (best.route.time, best.index) { best = other }
+  }
+
+  best
+}
+
+// Returns the index of the request to serve. That's the favorite, if its changes would be over
+// before anyone that it passes has waited for `max_wait`. Otherwise it's the oldest.
+pub fn choose(line: [Request], favorite: Plan, now: MonotonicTime, max_wait: Duration) -> Int {
+  require 0 <= favorite.index < line.size
+
+  // Nobody who has waited for the limit is passed over.
+  claim every passed in line[..result] { now - passed.asked_at < max_wait }
+  claim result == favorite.index or result == 0
+  claim (result == favorite.index) == every passed in line[..favorite.index] {
+    now - passed.asked_at + favorite.route.time < max_wait
+  }
+
+  has_time =
+    line[..favorite.index].all(passed => now - passed.asked_at + favorite.route.time < max_wait)
+  if has_time { favorite.index } else { 0 }
+}

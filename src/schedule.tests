@@ -1,0 +1,45 @@
+import ./fixtures { catalog_of, setup_of }
+
+// `detector` and `mode` are quick to change, but the slow lamp has to be off while they differ.
+const lines = """
+  setting lamp 4000 on off
+  setting detector 10 a b
+  setting mode 10 a b
+  setting range 200 high low
+  setting units 0 lux watts
+  forbid lamp=on detector=a mode=b
+  forbid lamp=on detector=b mode=a
+  """
+
+// Each request is a setup and how long it has waited, with a limit of 10 s.
+fn next_of(requests: [(Str, Duration)]) -> Int {
+  rules = catalog_of(lines)
+  now = Clock.monotonic()
+  var position = Setup(), line = List<Request>()
+  rules.fill_defaults(edit position)
+  for ticket, (text, waited) in requests {
+    var wanted = setup_of(text)
+    rules.fill_defaults(edit wanted)
+    line.push(Request { ticket, wanted: Frozen.of(wanted), asked_at: now - waited })
+  }
+
+  choose(line, closest(rules, position, line), now, 10s)
+}
+
+test "the closest setup goes first, and on a tie the oldest" {
+  expect next_of([("lamp=off", 3s), ("range=low", 2s), ("", 1s)]) == 2
+  expect next_of([("lamp=off", 3s), ("range=low", 2s), ("range=low", 1s)]) == 1
+  expect next_of([("units=watts", 3s), ("", 3s)]) == 0
+}
+
+test "a setup isn't close if the way to it is long" {
+  expect next_of([("detector=b mode=b", 2s), ("range=low", 1s)]) == 1
+}
+
+test "nobody is passed by a turn whose changes would run up to their limit" {
+  expect next_of([("lamp=off", 9799ms), ("range=low", 0s)]) == 1
+  expect next_of([("lamp=off", 9800ms), ("range=low", 0s)]) == 0
+  expect next_of([("lamp=off", 9999ms), ("", 0s)]) == 1
+  expect next_of([("lamp=off", 10s), ("", 0s)]) == 0
+  expect next_of([("lamp=off", 1000h), ("range=low", 1000h), ("", 0s)]) == 0
+}
