@@ -14,14 +14,19 @@ pub const answered = tasks.Notify.new()  // Derive from it with a ticket.
 // Tickets count up, and are never used again, so an answer can't reach the wrong script.
 pub type Ticket = Int
 
-pub data Request { ticket: Ticket, wanted: Frozen<Setup>, asked_at: MonotonicTime }
+pub data Request {
+  ticket: Ticket,
+  wanted: Frozen<Setup>,
+  asked_at: MonotonicTime,
+  follows: Ticket? = none,  // The same script's previous request.
+}
 
 pub type Answer = served(Outcome) | no_route(NoRoute) | instrument_lost
 
 // A script has at most one request or answer here, so the listener's slots limit the tables.
 pub type Bench {
   pub readonly catalog: Frozen<Catalog>? = none,  // The table of the instrument that's connected.
-  last_ticket: Ticket = 0,
+  pub readonly last_ticket: Ticket = 0,
   waiting: Table<Ticket, Request> = Table(),  // A request stays here during its turn.
   answers: Table<Ticket, Answer> = Table(),
 }
@@ -48,8 +53,6 @@ pub fn Bench.detach(edit self, edit tx: Tx) {
   for ticket in @waiting.keys() { @answer(edit tx, ticket, :instrument_lost) }
 }
 
-pub fn Bench.has_requests(self) -> Bool { not @waiting.is_empty() }
-
 // The requests that have no answer yet, the oldest first.
 pub fn Bench.line(self) -> List<Request> {
   @waiting.keys().sorted().map(ticket => copy @waiting.at(ticket))
@@ -67,8 +70,13 @@ pub fn Bench.answer(edit self, edit tx: Tx, ticket: Ticket, take answer: Answer)
 
 pub type Refusal = no_instrument | unfit(Problem)
 
-pub fn Bench.submit(edit self, edit tx: Tx, wanted: Setup, now: MonotonicTime) -> Ticket
-    fails Refusal {
+pub fn Bench.submit(
+  edit self,
+  edit tx: Tx,
+  wanted: Setup,
+  follows: Ticket?,
+  now: MonotonicTime,
+) -> Ticket fails Refusal {
   current = @catalog else fail Refusal.no_instrument
   if current.problem(wanted) is some(problem) { fail Refusal.unfit(problem) }
 
@@ -77,6 +85,7 @@ pub fn Bench.submit(edit self, edit tx: Tx, wanted: Setup, now: MonotonicTime) -
     ticket: @last_ticket,
     wanted: Frozen.of(wanted),
     asked_at: now,
+    follows,
   })
 
   tx.wake_all(request_added)

@@ -16,6 +16,7 @@ data Options is cli.Cli {
   scripts: net.Address,          // where the scripts connect
   instrument: net.Address,       // where the instrument dials in
   max_wait: Wait = 10s,          // how long a script may be passed over for closer setups
+  linger: Wait = 100ms,          // how long a script's setup is kept for its next measurement
   reply_timeout: Timeout = 30s,  // the instrument's time to reply, on top of a change's
 }
 
@@ -25,7 +26,12 @@ type Timeout = Duration where it > 0s
 // The exit code is 2 for a bad option, and 1 for any other failure.
 fn main() {
   options = cli.read<Options>("relay")
-  timing = Timing { max_wait: options.max_wait, reply_timeout: options.reply_timeout }
+  timing = Timing {
+    max_wait: options.max_wait,
+    linger: options.linger,
+    reply_timeout: options.reply_timeout,
+  }
+
   with Shared = bench.new() {
     _ = tasks.all(
       () => serve_scripts(options.scripts),

@@ -5,10 +5,19 @@ import ./fixtures { light_meter }
 
 const at_rest = "range=high filter=clear shutter=closed units=lux"
 
-fn with_relay(scene: fn()) {
+fn with_relay(scene: fn()) { with_linger(100ms, scene) }
+
+fn with_linger(linger: Duration, scene: fn()) {
   scenarios.run(
     main,
-    settings: ["--scripts", "127.0.0.1:8090", "--instrument", "127.0.0.1:7001"],
+    settings: [
+      "--scripts",
+      "127.0.0.1:8090",
+      "--instrument",
+      "127.0.0.1:7001",
+      "--linger",
+      "{linger}",
+    ],
     scene,
   )
 }
@@ -239,6 +248,20 @@ test "a closer setup goes first, until someone has waited for the limit" with sc
     wait(10s)
     expect send("meter", "reading 2 for cy\n") == "set 3 filter=dark\n"
     expect receive("cy") == "reading for cy\n"
+  })
+}
+
+test "a script that measures again at once keeps its setup, and one that doesn't loses it"
+    with scenarios {
+  with_linger(500ms, () => {
+    dial_in()
+    expect post("ann", "measure\n") == ""
+    expect post("bob", "set filter=dark\nmeasure\n") == "ok\n"
+    expect receive("meter") == "measure 1\n"
+    expect post("meter", "reading 1 5\n") == ""
+    expect post("ann", "measure\n") == "reading 5\n"
+    expect receive("meter") == "measure 2\n"
+    expect send("meter", "reading 2 5\n") == "set 3 filter=dark\n"
   })
 }
 

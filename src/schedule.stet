@@ -1,5 +1,5 @@
 // Decides whose turn is next. Every `line` here has the oldest request first.
-import ./bench { Request }
+import ./bench { Request, Ticket }
 import ./catalog { Catalog }
 import ./route { Route }
 import ./search { NoRoute }
@@ -58,4 +58,29 @@ pub fn choose(line: [Request], favorite: Plan, now: MonotonicTime, max_wait: Dur
   has_time =
     line[..favorite.index].all(passed => now - passed.asked_at + favorite.route.time < max_wait)
   if has_time { favorite.index } else { 0 }
+}
+
+pub data LastTurn { ticket: Ticket, ended_at: MonotonicTime }
+
+// Returns how long to put off a plan, in case the script that was just served measures again. It
+// can't ask until it has its reading, so without this pause two scripts would only ever alternate.
+// The pause is no longer than the changes that it might save.
+pub fn pause(
+  line: [Request],
+  plan: Plan,
+  last: LastTurn,
+  now: MonotonicTime,
+  linger: Duration,
+  max_wait: Duration,
+) -> Duration {
+  // The instrument is never left idle past anyone's limit.
+  claim if result > 0s {
+    every request in line { now - request.asked_at + result <= max_wait }
+  }
+
+  if line.any(request => request.follows == last.ticket) { return 0s }
+  var time = min(linger, plan.route.time) - (now - last.ended_at)
+  for request in line { time = min(time, max_wait - (now - request.asked_at)) }
+
+  max(time, 0s)
 }

@@ -43,3 +43,27 @@ test "nobody is passed by a turn whose changes would run up to their limit" {
   expect next_of([("lamp=off", 10s), ("", 0s)]) == 0
   expect next_of([("lamp=off", 1000h), ("range=low", 1000h), ("", 0s)]) == 0
 }
+
+// One request is in line, and ticket 1 has just been served. The linger is 100 ms.
+fn pause_for(
+  change_time: Duration,
+  waited: Duration = 0s,
+  idle: Duration = 0s,
+  follows: Ticket? = none,
+) -> Duration {
+  now = Clock.monotonic()
+  request = Request { ticket: 2, wanted: Frozen.of(Setup()), asked_at: now - waited, follows }
+  plan = Plan { index: 0, route: Route { steps: [], time: change_time } }
+  pause([request], plan, LastTurn { ticket: 1, ended_at: now - idle }, now, 100ms, 10s)
+}
+
+test "the relay pauses only while that may save time, and nobody is at their limit" {
+  expect pause_for(1s) == 100ms
+  expect pause_for(1s, idle: 30ms) == 70ms
+  expect pause_for(1s, idle: 1h) == 0s
+  expect pause_for(20ms) == 20ms
+  expect pause_for(0s) == 0s
+  expect pause_for(1s, waited: 9960ms) == 40ms
+  expect pause_for(1s, waited: 11s) == 0s
+  expect pause_for(1s, follows: 1) == 0s
+}

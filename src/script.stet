@@ -34,7 +34,7 @@ fn parse_command(line: [u8]) -> Command? {
 }
 
 pub fn handle_connection(edit connection: listener.Connection) {
-  var wanted = Setup()
+  var wanted = Setup(), last_ticket: Ticket? = none
   loop {
     connection.mark_idle()
     line = connection.read_line(max_line_size)
@@ -55,7 +55,7 @@ pub fn handle_connection(edit connection: listener.Connection) {
       }
       :measure => {
         adopt_defaults(edit wanted)
-        measure(edit connection, wanted)
+        measure(edit connection, wanted, edit last_ticket)
       }
       :show => {
         adopt_defaults(edit wanted)
@@ -99,11 +99,11 @@ fn leave_line(ticket: Ticket) {
   shared_state.change(Shared, (state, _) => state.forget(ticket))
 }
 
-fn measure(edit connection: listener.Connection, wanted: Setup) -> Text {
+fn measure(edit connection: listener.Connection, wanted: Setup, edit last_ticket: Ticket?) -> Text {
   connection.flush()
   ticket = shared_state.change(
     Shared,
-    (state, tx) => state.submit(edit tx, wanted, Clock.monotonic()),
+    (state, tx) => state.submit(edit tx, wanted, last_ticket, Clock.monotonic()),
   ) catch refusal {
     return match refusal {
       :no_instrument => "error no-instrument"
@@ -112,6 +112,7 @@ fn measure(edit connection: listener.Connection, wanted: Setup) -> Text {
   }
 
   place = Place { ticket }
+  last_ticket = ticket
   loop {
     if find_answer(place.ticket) is some(answer) { return describe(answer) }
 

@@ -5,37 +5,51 @@ import server/listener { Connection, EndReason }
 import ./bench { Answer, Request, Shared, Ticket, request_added }
 import ./link { Broken, Link }
 import ./meter { Meter }
-import ./schedule { Plan, Unroutable }
+import ./schedule { LastTurn, Plan, Unroutable }
 
 pub data Timing {
   max_wait: Duration,  // After this long in line, a request is never passed over.
+  linger: Duration,    // How long the script that was just served has to ask again.
   reply_timeout: Duration,
 }
 
 // Returns at a shutdown, and fails when the instrument is lost.
 pub fn serve(edit connection: Connection, edit meter: Meter, timing: Timing) {
-  var link = Link(timing.reply_timeout)
+  var link = Link(timing.reply_timeout), last_turn: LastTurn? = none
   while not listener.is_draining() {
-    await_request(edit connection)
-    line = shared_state.read(Shared, state => state.line())
-    if line.is_empty() { continue }
+    (line, newest) = shared_state.read(Shared, state => (state.line(), state.last_ticket))
+    if line.is_empty() {
+      await_request(edit connection, newest, forever)
+      continue
+    }
+
     plan = next_plan(meter, line, timing.max_wait) catch Unroutable { index, why } {
       answer(line[index].ticket, :no_route(why))
+      continue
+    }
+
+    pause = last_turn.map(
+      last => schedule.pause(line, plan, last, Clock.monotonic(), timing.linger, timing.max_wait)
+    ) else 0s
+    if pause > 0s {
+      await_request(edit connection, newest, pause)
       continue
     }
 
     request = line[plan.index]
     outcome = meter.take_turn(edit link, edit connection, plan.route.steps, request.wanted)
     answer(request.ticket, :served(outcome))
+    last_turn = LastTurn { ticket: request.ticket, ended_at: Clock.monotonic() }
   }
 }
 
-fn await_request(edit connection: Connection) {
+// Waits for a request that's later than `newest`.
+fn await_request(edit connection: Connection, newest: Ticket, timeout: Duration) {
   connection.mark_idle()
   event = connection.wait_for_input_or(
     request_added,
-    forever,
-    () => shared_state.read(Shared, state => state.has_requests()),
+    timeout,
+    () => shared_state.read(Shared, state => state.last_ticket > newest),
   )
 
   // The instrument only speaks when it's spoken to.
