@@ -1,6 +1,9 @@
 // These tests run the real main on a simulated network and clock.
+import random
 import tasks
-import server/scenarios { checkpoint, close, connect_to, send_sigterm, wait, write_bytes }
+import server/scenarios {
+  checkpoint, close, connect_to, send_sigterm, wait, write_bytes, write_bytes_until,
+}
 import ./fixtures { light_meter }
 
 const at_rest = "range=high filter=clear shutter=closed units=lux"
@@ -262,6 +265,133 @@ test "a script that measures again at once keeps its setup, and one that doesn't
     expect post("ann", "measure\n") == "reading 5\n"
     expect receive("meter") == "measure 2\n"
     expect send("meter", "reading 2 5\n") == "set 3 filter=dark\n"
+  })
+}
+
+// ## A busy laboratory
+
+// The light meter of fixtures.tests, with its rules written out again. Its reading is its settings.
+type PlayedMeter { values: Map<Text, Text> = Map(), troubles: Int = 0 }
+
+fn PlayedMeter.turn(edit self, choice: Str) {
+  (setting, value) = choice.cut('=')
+  @values[setting] = value else panic("not a choice")
+  if @values.get("shutter") == "open" {
+    expect @values["filter"] != "gap"
+    expect @values["filter"] != "clear" or @values["range"] != "low"
+  }
+}
+
+fn PlayedMeter.position(self) -> Text {
+  @values.map((setting, value) => "{setting}={value}").join(" ")
+}
+
+// Sends text, and returns the next line, or "" if none comes in time.
+fn exchange(connection: Str, text: Str, timeout: Duration) -> Text {
+  write_bytes_until(connection, text, timeout, reply => reply.bytes().ends_with("\n"))
+    .bytes()
+    .utf8_lossy()
+}
+
+// Answers the relay until it falls silent. With `is_flaky`, it rejects some changes, and hangs up
+// during others, which may have been made or not. Returns how often it did either.
+fn play_meter(seed: u64, is_flaky: Bool) -> Int {
+  var meter = PlayedMeter {}, rng = random.new(seed), reply = ""
+  for choice in at_rest.words() { meter.turn(choice) }
+
+  loop {
+    line = exchange("meter", reply, 3s)
+    match line.trim_prefix("ok\n").words().list() {
+      [] if line == "" => return meter.troubles
+      [] => reply = ""
+      ["measure", number] => reply = "reading {number} {meter.position()}\n"
+      ["set", number, choice] => {
+        luck = if is_flaky { rng.below(12) } else { 11 }
+        if luck < 4 { meter.troubles += 1 }
+        if luck >= 3 { meter.turn(choice) }
+        match luck {
+          0 | 1 => reply = "rejected {number}\n"
+          2 | 3 => {
+            hang_up()
+            connect_to("meter", 7001)
+            reply = "{light_meter}\nready {meter.position()}\n"
+          }
+          else => reply = "ok {number}\n"
+        }
+      }
+      else => panic("not a command: {line}")
+    }
+  }
+}
+
+const setups: List<Text> = [
+  "range=high filter=clear shutter=open units=lux",
+  "range=low filter=dark shutter=open units=watts",
+  "range=low filter=clear shutter=closed units=lux",
+  "range=high filter=gap shutter=closed units=watts",
+]
+
+// Measures in `count` setups, trying again after each trouble, and expects each reading to match.
+fn play_script(name: Str, first_setup: Int, count: Int) {
+  for i in 0..count {
+    wanted = setups[(first_setup + i) % setups.size]
+    expect exchange(name, "set {wanted}\n", 1s) is "ok\n" | "warning no-instrument\n"
+    loop {
+      match exchange(name, "measure\n", 1m).words().list() {
+        ["error", "rejected", _] | ["error", "instrument-lost" | "no-instrument"] => {}
+        words => {
+          expect words.join(" ") == "reading {wanted}"
+          break
+        }
+      }
+    }
+  }
+}
+
+test "scripts that measure at once each get their own setup, in any order of tasks" with scenarios {
+  with_relay(() => {
+    dial_in()
+    _ = simulate(
+      only: [],
+      () => tasks.all(
+        () => play_meter(0, false),
+        () => tasks.map_index(3, i => play_script("script-{i}", i, 2)),
+      ),
+    )
+  })
+}
+
+test "rejections and lost connections never lead to a wrong or an unsafe setup" with scenarios {
+  seed = u64(each(0..10))
+  with_relay(() => {
+    dial_in()
+    (troubles, _) = tasks.all(
+      () => play_meter(seed, true),
+      () => tasks.map_index(4, i => play_script("script-{i}", i, 6)),
+    )
+    expect troubles > 0
+  })
+}
+
+test "a script is served at its limit, though closer ones keep the instrument busy" with scenarios {
+  with_relay(() => {
+    dial_in()
+    _ = tasks.all(
+      () => play_meter(0, false),
+      () => tasks.map_index(3, i => {
+        for _ in 0..40 {
+          expect exchange("busy-{i}", "measure\n", 1m) == "reading {at_rest}\n"
+        }
+      }),
+      () => {
+        wait(1s)
+        since = checkpoint()
+        play_script("far", 1, 1)
+
+        // That's the limit, the turn in progress, and its own five commands of 100 ms each.
+        expect 10_000 <= checkpoint().at - since.at <= 11_000
+      },
+    )
   })
 }
 
