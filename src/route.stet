@@ -8,13 +8,16 @@ pub data Route { steps: List<Choice>, time: Duration } where time >= 0s
 
 // Both setups have to be ones that the table has no problem with.
 pub fn plan(rules: Catalog, from: Setup, to: Setup) -> Route fails NoRoute {
-  var route = Route { steps: [], time: 0s }
-  for step in plan_settings(rules, rules.settings.keys(), from, to) {
-    route.time += rules.settings[step.setting].change_time
-    route.steps.push(step)
+  var steps = List<Choice>(), time = 0s
+  for names in linked_groups(rules) {
+    if names.any(name => from[name] != to[name]) {
+      steps.append(plan_group(rules, names, from, to))
+    }
   }
 
-  route
+  for step in steps { time += rules.settings[step.setting].change_time }
+
+  Route { steps, time }
 }
 
 // No route is quicker than changing each setting that differs once.
@@ -27,28 +30,56 @@ pub fn least_time(rules: Catalog, from: Setup, to: Setup) -> Duration {
   time
 }
 
-fn plan_settings(rules: Catalog, names: [Text], from: Setup, to: Setup) -> List<Choice>
-    fails NoRoute {
+// Splits the settings so that no rule spans two groups. Each group can then be searched by itself,
+// which adds up their sizes where one search would multiply them.
+fn linked_groups(rules: Catalog) -> List<List<Text>> {
+  var groups: List<List<Text>> = rules.settings.map((name, _) => [name])
+  for combination in rules.forbidden {
+    is_named = groups.map(names => names.any(name => combination.has(name)))
+    first = is_named.find(true) else panic("a rule names a setting of the table")
+    for i in reverse first + 1..groups.size {
+      if is_named[i] {
+        merged = groups.remove(i)
+        groups[first].append(merged)
+      }
+    }
+  }
+
+  groups
+}
+
+fn plan_group(rules: Catalog, names: [Text], from: Setup, to: Setup) -> List<Choice> fails NoRoute {
   // Values are numbered as they're met, so a setting's map also leads from a number to its value.
-  var numbers = names.map(_ => Numbers())
-  forbidden = rules.forbidden.map(combination => combination.map((setting, value) => {
-    dial = names.find(setting) else panic("a rule only names settings of the table")
-    Stop { dial, value: number_of(edit numbers[dial], value) }
-  }))
+  var numbers = names.map(_ => Numbers()), forbidden = List<List<Stop>>()
+  for combination in rules.forbidden {
+    if not names.has(combination.key_at(0)) { continue }
+    forbidden.push(combination.map((setting, value) => {
+      dial = names.find(setting) else panic("a rule stays within one group")
+      Stop { dial, value: number_of(edit numbers[dial], value) }
+    }))
+  }
 
   var dials = List<Dial>()
   for i, name in names {
     setting = rules.settings[name]
+    stops = useful_stops(setting.values, to[name], numbers[i])
     dials.push(Dial {
       change_time: setting.change_time,
       start: number_of(edit numbers[i], from[name]),
       goal: number_of(edit numbers[i], to[name]),
-      stops: setting.values.map(value => number_of(edit numbers[i], value)),
+      stops: stops.map(value => number_of(edit numbers[i], value)),
     })
   }
 
   Puzzle { dials, forbidden }.solve()
     .map(turn => Choice { setting: names[turn.dial], value: numbers[turn.dial].key_at(turn.value) })
+}
+
+// A value that no rule names is as good a place to wait as any other, so one of those is enough.
+fn useful_stops(values: [Text], goal: Text, named_by_rules: Numbers) -> List<Text> {
+  if not named_by_rules.has(goal) { return [goal] }
+  harmless = values.first_where(value => not named_by_rules.has(value)) else return copy values
+  [goal, harmless]
 }
 
 type Numbers = Map<Text, u32>

@@ -36,6 +36,45 @@ test "two allowed setups may have no route between them" {
   expect steps_between(lines, "", "x=b y=b") == "unreachable"
 }
 
+// ## Large tables
+
+// x and y can only change while the gate is shut, and `count` settings more have a and b to choose.
+fn gated(count: Size, gate: Str) -> Text {
+  more = List.filled_by(count, i => "setting s{i} 1 a b\n").join("")
+  """
+    setting x 1 a b
+    setting y 1 a b
+    setting gate 1000 {gate}
+    {more}forbid x=a y=b gate=open
+    forbid x=b y=a gate=open
+    """
+}
+
+// Ties the first `count` of the other settings to the gate, by a rule that's never in the way.
+fn tied(count: Size) -> Text {
+  "forbid gate=open s0=a {List.filled_by(count - 1, i => "s{i + 1}=b").join(" ")} x=a y=b"
+}
+
+fn all_at_b(count: Size) -> Text { "x=b y=b {List.filled_by(count, i => "s{i}=b").join(" ")}" }
+
+test "settings that no rule ties together don't slow each other's search" {
+  expect steps_between(gated(61, "open shut"), "", all_at_b(61)).ends_with(" in 2063")
+  expect steps_between(gated(61, "open"), "", all_at_b(61)) == "unreachable"
+}
+
+test "with too many orders to compare, a route is still found, or the search says it gave up" {
+  set_time_limit(120s)
+  expect steps_between("{gated(61, "open shut")}\n{tied(61)}", "", all_at_b(61))
+    .ends_with(" in 2063")
+  expect steps_between("{gated(61, "open")}\n{tied(61)}", "", all_at_b(61)) == "too_hard"
+}
+
+test "a setting may have thousands of values" {
+  wavelengths = List.filled_by(5000, i => "{i}").join(" ")
+  lines = "setting nm 5 {wavelengths}\nsetting lamp 9 a b\nforbid nm=0 lamp=b\nforbid nm=1 lamp=a"
+  expect steps_between(lines, "", "nm=1 lamp=b") == "nm=2 lamp=b nm=1 in 19"
+}
+
 // ## Against a plain model
 
 // A table in numbers. A position is one value for each setting, and -1 in a rule matches any.

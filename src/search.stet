@@ -29,15 +29,23 @@ fn Cost.plus(self, other: Cost) -> Cost {
 data Visit { cost: Cost, came_by: (Int, Stop)? }
 
 // A position to explore. Among equally good ones, the nearest to the goal comes first.
-data Lead is Ordered { least_total: Cost, turns_left: Int, index: Int, cost: Cost }
+data Lead is Ordered { rank: Cost, turns_left: Int, index: Int, cost: Cost }
 
 // Returns the turns to make, in order. The dials have to start in a position that's allowed.
 pub fn Puzzle.solve(self) -> List<Stop> fails NoRoute {
+  @search(:quickest) catch :too_hard { @search(:first_found) }
+}
+
+// To be sure of the quickest route, a search may have to try every order of the turns. One that
+// will take any route heads straight for the goal.
+type Aim = quickest | first_found
+
+fn Puzzle.search(self, aim: Aim) -> List<Stop> fails NoRoute {
   start = @dials.map(dial => dial.start)
   work_per_position = @dials.size + @forbidden.sum(combination => combination.size)
   var visits = Map<List<u32>, Visit>(), leads = Heap<Lead>(), work = 0
   visits[start] = Visit { cost: Cost {}, came_by: none }
-  leads.push(@lead(start, 0, Cost {}), (a, b) => a < b)
+  leads.push(@lead(aim, start, 0, Cost {}), (a, b) => a < b)
 
   while leads.pop((a, b) => a < b) is some(lead) {
     if lead.cost != visits.value_at(lead.index).cost { continue }  // A cheaper way has been found.
@@ -57,7 +65,7 @@ pub fn Puzzle.solve(self) -> List<Stop> fails NoRoute {
       visit = Visit { cost, came_by: (lead.index, turn) }
       index = visits.position_or_insert(next, visit)
       visits.value_at(index) = visit
-      leads.push(@lead(next, index, cost), (a, b) => a < b)
+      leads.push(@lead(aim, next, index, cost), (a, b) => a < b)
     }
   }
 
@@ -65,13 +73,18 @@ pub fn Puzzle.solve(self) -> List<Stop> fails NoRoute {
 }
 
 // Each dial that isn't at its goal needs at least one more turn.
-fn Puzzle.lead(self, position: [u32], index: Int, cost: Cost) -> Lead {
+fn Puzzle.lead(self, aim: Aim, position: [u32], index: Int, cost: Cost) -> Lead {
   var left = Cost {}
   for i, dial in @dials {
     if position[i] != dial.goal { left = left.plus(Cost { time: dial.change_time, turns: 1 }) }
   }
 
-  Lead { least_total: cost.plus(left), turns_left: left.turns, index, cost }
+  rank = match aim {
+    :quickest => cost.plus(left)
+    :first_found => Cost {}
+  }
+
+  Lead { rank, turns_left: left.turns, index, cost }
 }
 
 // A turn is blocked if it's all that some forbidden combination lacks.
