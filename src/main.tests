@@ -190,6 +190,49 @@ test "a rejected change is sent again next time, and an accepted one isn't" with
   })
 }
 
+// A table in which x and y only change while the gate is at one of `shut_values`.
+fn dial_in_gated(shut_values: Str) {
+  dial_in(
+    """
+      setting x 1 a b
+      setting y 1 a b
+      setting gate 1 open {shut_values}
+      forbid x=a y=b gate=open
+      forbid x=b y=a gate=open
+      """,
+    "x=a y=a gate=open",
+  )
+}
+
+test "a rejected detour is replaced by another" with scenarios {
+  with_relay(() => {
+    dial_in_gated("left right")
+    expect post("ann", "set x=b y=b\nmeasure\n") == "ok\n"
+    expect receive("meter") == "set 1 gate=left\n"
+    expect send("meter", "rejected 1\n") == "set 2 gate=right\n"
+    expect send("meter", "ok 2\n") == "set 3 x=b\n"
+    expect send("meter", "ok 3\n") == "set 4 y=b\n"
+    expect send("meter", "ok 4\n") == "set 5 gate=open\n"
+    expect send("meter", "ok 5\n") == "measure 6\n"
+  })
+}
+
+test "a turn ends when it runs out of detours, or three have been rejected" with scenarios {
+  (shut_values, tries) = each([("1", 1), ("1 2 3 4", 3)])
+  with_relay(() => {
+    dial_in_gated(shut_values)
+    expect post("ann", "set x=b y=b\nmeasure\n") == "ok\n"
+    var command = receive("meter")
+    for n in 1..=tries {
+      expect command == "set {n} gate={n}\n"
+      command = send("meter", "rejected {n}\n")
+    }
+
+    expect command == ""
+    expect receive("ann") == "error rejected gate={tries}\n"
+  })
+}
+
 test "after an unclear reply, the instrument has to say again how it's set" with scenarios {
   with_relay(() => {
     for reply in ["ok 2", "ok", "ok 1 but", "reading 1 5", "done 1"] {

@@ -20,7 +20,7 @@ pub fn Meter.new(take catalog: Frozen<Catalog>, take position: Setup) -> Meter {
 pub type Outcome = measured(Measurement) | rejected(Choice, reason: Text)
 
 // Makes the changes and then measures, unless the instrument rejects one of them.
-pub fn Meter.take_turn(
+pub fn Meter.measure_in(
   edit self,
   edit link: Link,
   edit connection: Connection,

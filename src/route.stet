@@ -6,12 +6,13 @@ import ./setup { Choice, Setup }
 // `time` is what the table says that the steps take.
 pub data Route { steps: List<Choice>, time: Duration } where time >= 0s
 
-// Both setups have to be ones that the table has no problem with.
-pub fn plan(rules: Catalog, from: Setup, to: Setup) -> Route fails NoRoute {
+// Both setups have to be ones that the table has no problem with. The route makes no detour through
+// a value that's in `avoid`.
+pub fn plan(rules: Catalog, from: Setup, to: Setup, avoid: [Choice] = []) -> Route fails NoRoute {
   var steps = List<Choice>(), time = 0s
   for names in linked_groups(rules) {
     if names.any(name => from[name] != to[name]) {
-      steps.append(plan_group(rules, names, from, to))
+      steps.append(plan_group(rules, names, from, to, avoid))
     }
   }
 
@@ -48,7 +49,13 @@ fn linked_groups(rules: Catalog) -> List<List<Text>> {
   groups
 }
 
-fn plan_group(rules: Catalog, names: [Text], from: Setup, to: Setup) -> List<Choice> fails NoRoute {
+fn plan_group(
+  rules: Catalog,
+  names: [Text],
+  from: Setup,
+  to: Setup,
+  avoid: [Choice],
+) -> List<Choice> fails NoRoute {
   // Values are numbered as they're met, so a setting's map also leads from a number to its value.
   var numbers = names.map(_ => Numbers()), forbidden = List<List<Stop>>()
   for combination in rules.forbidden {
@@ -62,7 +69,10 @@ fn plan_group(rules: Catalog, names: [Text], from: Setup, to: Setup) -> List<Cho
   var dials = List<Dial>()
   for i, name in names {
     setting = rules.settings[name]
-    stops = useful_stops(setting.values, to[name], numbers[i])
+    values = setting.values.filter(
+      value => value == to[name] or not avoid.has(Choice { setting: name, value })
+    )
+    stops = useful_stops(values, to[name], numbers[i])
     dials.push(Dial {
       change_time: setting.change_time,
       start: number_of(edit numbers[i], from[name]),

@@ -4,8 +4,13 @@ import shared_state
 import server/listener { Connection, EndReason }
 import ./bench { Answer, Request, Shared, Ticket, request_added }
 import ./link { Broken, Link }
-import ./meter { Meter }
+import ./meter { Meter, Outcome }
+import ./route { Route }
 import ./schedule { LastTurn, Plan, Unroutable }
+import ./search { NoRoute }
+import ./setup { Choice, Setup }
+
+const max_routes_per_turn = 3
 
 pub data Timing {
   max_wait: Duration,  // After this long in line, a request is never passed over.
@@ -37,9 +42,34 @@ pub fn serve(edit connection: Connection, edit meter: Meter, timing: Timing) {
     }
 
     request = line[plan.index]
-    outcome = meter.take_turn(edit link, edit connection, plan.route.steps, request.wanted)
+    outcome = take_turn(edit meter, edit link, edit connection, plan.route, request.wanted)
     answer(request.ticket, :served(outcome))
     last_turn = LastTurn { ticket: request.ticket, ended_at: Clock.monotonic() }
+  }
+}
+
+// If the instrument rejects a value that was only a detour, there may be another way around.
+fn take_turn(
+  edit meter: Meter,
+  edit link: Link,
+  edit connection: Connection,
+  first_route: Route,
+  wanted: Setup,
+) -> Outcome {
+  var steps = copy first_route.steps, avoid = List<Choice>()
+  loop {
+    outcome = meter.measure_in(edit link, edit connection, steps, wanted)
+    :rejected(step, _) = outcome else return outcome
+    avoid.push(step)
+    if wanted[step.setting] == step.value or avoid.size == max_routes_per_turn { return outcome }
+
+    other = cores.compute(
+      () => route.plan(meter.catalog, meter.position, wanted, avoid)
+    ) catch NoRoute(_) {
+      return outcome
+    }
+
+    steps = (other else fail EndReason.draining).steps
   }
 }
 
