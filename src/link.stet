@@ -37,6 +37,11 @@ pub fn Link.measure(edit self, edit connection: Connection) -> Measurement {
   }
 }
 
+pub fn Link.ping(edit self, edit connection: Connection) {
+  reply = @exchange(edit connection, "ping", "", 0s)
+  if reply != (Reply { word: "ok", text: "" }) { fail Broken.bad_reply }
+}
+
 data Reply { word: Text, text: Text }
 
 // The instrument gets the reply timeout on top of the time that the command is `expected` to take.

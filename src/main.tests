@@ -146,6 +146,19 @@ test "of the instruments that dial in at once, one is taken" with scenarios {
   })
 }
 
+test "an idle instrument keeps its place only while it answers pings" with scenarios {
+  with_relay(() => {
+    since = checkpoint()
+    dial_in()
+    expect exchange("meter", "", 16s) == "ping 1\n"
+    expect exchange("meter", "ok 1\n", 16s) == "ping 2\n"
+    expect exchange("meter", "", 31s) == "error no-reply\n"
+    dial_in()
+    hang_up()
+    expect not since.was_logged("bad-reply")
+  })
+}
+
 // ## Measuring
 
 test "each script's settings are restored in a safe order before its measurement" with scenarios {

@@ -12,6 +12,10 @@ import ./setup { Choice, Setup }
 
 const max_routes_per_turn = 3
 
+// An instrument that lost power leaves a dead connection, which would keep it from dialing in
+// again.
+const ping_interval = 15s
+
 pub data Timing {
   max_wait: Duration,  // After this long in line, a request is never passed over.
   linger: Duration,    // How long the script that was just served has to ask again.
@@ -24,7 +28,7 @@ pub fn serve(edit connection: Connection, edit meter: Meter, timing: Timing) {
   while not listener.is_draining() {
     (line, newest) = shared_state.read(Shared, state => (state.line(), state.last_ticket))
     if line.is_empty() {
-      await_request(edit connection, newest, forever)
+      if not await_request(edit connection, newest, ping_interval) { link.ping(edit connection) }
       continue
     }
 
@@ -37,7 +41,7 @@ pub fn serve(edit connection: Connection, edit meter: Meter, timing: Timing) {
       last => schedule.pause(line, plan, last, Clock.monotonic(), timing.linger, timing.max_wait)
     ) else 0s
     if pause > 0s {
-      await_request(edit connection, newest, pause)
+      _ = await_request(edit connection, newest, pause)
       continue
     }
 
@@ -73,8 +77,8 @@ fn take_turn(
   }
 }
 
-// Waits for a request that's later than `newest`.
-fn await_request(edit connection: Connection, newest: Ticket, timeout: Duration) {
+// Waits for a request that's later than `newest`. Returns false if none comes in time.
+fn await_request(edit connection: Connection, newest: Ticket, timeout: Duration) -> Bool {
   connection.mark_idle()
   event = connection.wait_for_input_or(
     request_added,
@@ -82,8 +86,11 @@ fn await_request(edit connection: Connection, newest: Ticket, timeout: Duration)
     () => shared_state.read(Shared, state => state.last_ticket > newest),
   )
 
-  // The instrument only speaks when it's spoken to.
-  if event is :input { fail Broken.bad_reply }
+  match event {
+    :condition_met => true
+    :timed_out => false
+    :input => fail Broken.bad_reply  // The instrument only speaks when it's spoken to.
+  }
 }
 
 // A search can be long, so it runs beside the scripts' tasks, and the clock is read after it.
