@@ -77,6 +77,7 @@ fn Catalog.unknown_in(self, part: Setup) -> Problem? {
 // Gives its default to each setting that `wanted` doesn't have yet.
 pub fn Catalog.fill_defaults(self, edit wanted: Setup) {
   claim includes(wanted, old wanted)
+  claim every name, _ in @settings { wanted.has(name) }
 
   for name, setting in @settings {
     if not wanted.has(name) { wanted[name] = setting.values[0] }

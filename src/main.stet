@@ -9,8 +9,14 @@ import tasks
 import server/listener
 import ./bench { Shared }
 import ./instrument
+import ./link
+import ./meter
 import ./script
 import ./turns { Timing }
+
+// Every change and every measurement goes through the Meter's checks.
+claim never uses link.Link.change except [meter.Meter.change]
+claim never uses link.Link.measure except [meter.Meter.measure]
 
 data Options is cli.Cli {
   scripts: net.Address,          // where the scripts connect

@@ -27,6 +27,13 @@ pub fn Meter.measure_in(
   steps: [Choice],
   wanted: Setup,
 ) -> Outcome {
+  // A measurement that's returned is the one that was just taken, and none follows a rejection.
+  claim if succeeds and result is :measured(taken) {
+    @position == wanted and last Link.measure returned reply and reply == taken
+  }
+
+  claim if Link.change returned :rejected(_) { Link.measure never called }
+
   for step in steps {
     if @change(edit link, edit connection, step) is :rejected(reason) {
       return :rejected(step, reason)
@@ -36,7 +43,31 @@ pub fn Meter.measure_in(
   :measured(@measure(edit link, edit connection, wanted))
 }
 
+spec fn value_after(position: Setup, step: Choice, setting: Text) -> Text? {
+  if setting == step.setting { step.value } else { position.get(setting) }
+}
+
 fn Meter.change(edit self, edit link: Link, edit connection: Connection, step: Choice) -> Verdict {
+  // The one change that's sent leads to no forbidden combination.
+  claim Link.change.calls.size <= 1
+  claim before Link.change(choice: sent) {
+    sent == step and every combination in (old @catalog).forbidden {
+      any setting, value in combination { value_after(old @position, sent, setting) != value }
+    }
+  }
+
+  // It's remembered exactly when the instrument accepts it.
+  claim if Link.change returned :accepted {
+    every setting: Text {
+      @position.get(setting) == value_after(old @position, step, setting)
+    }
+  } else {
+    identical(@position, old @position)
+  }
+
+  claim if succeeds { last Link.change returned reply and reply == result }
+  claim identical(@catalog, old @catalog)
+
   var next = copy @position
   next[step.setting] = step.value
   if @catalog.conflict(next) is not none { panic("the route has a forbidden step") }
@@ -47,6 +78,8 @@ fn Meter.change(edit self, edit link: Link, edit connection: Connection, step: C
 }
 
 fn Meter.measure(self, edit link: Link, edit connection: Connection, wanted: Setup) -> Measurement {
+  claim before Link.measure { @position == wanted }
+
   if @position != wanted { panic("the route doesn't end at the setup that's wanted") }
   link.measure(edit connection)
 }

@@ -45,7 +45,7 @@ pub fn handle_connection(edit connection: listener.Connection) {
     command = parse_command(line) else return connection.send("error bad-command\n")
     reply = match command {
       :set(changes) => {
-        for setting, value in changes { wanted[setting] = value }
+        setup.update(edit wanted, changes)
         if wanted.size > max_remembered { return connection.send("error too-many-settings\n") }
         acknowledge(edit wanted)
       }

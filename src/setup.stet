@@ -9,6 +9,14 @@ pub data Choice { setting: Text, value: Text }
 // The value of each setting, by the setting's name.
 pub type Setup = Map<Text, Text>
 
+pub fn update(edit wanted: Setup, changes: Setup) {
+  claim every setting: Text {
+    wanted.get(setting) == (changes.get(setting) else (old wanted).get(setting))
+  }
+
+  for setting, value in changes { wanted[setting] = value }
+}
+
 // Whether this can be the name of a setting or of a value.
 pub fn is_word(text: Str) -> Bool {
   1 <= text.size <= max_word_size and text.bytes.all(byte => byte is '!'..='~' and byte != '=')
