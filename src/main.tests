@@ -310,6 +310,26 @@ test "a closer setup goes first, until someone has waited for the limit" with sc
   })
 }
 
+// Finding that out takes time, and scripts that kept asking could otherwise hold up the line
+// forever.
+test "a setup that can't be reached isn't looked at before an overdue one" with scenarios {
+  with_relay(() => {
+    dial_in(
+      "setting x 1 a b\nsetting y 1 a b\nsetting z 900 a b\nforbid x=a y=b\nforbid x=b y=a",
+      "x=a y=a z=a",
+    )
+    expect post("ann", "measure\n") == ""
+    expect post("bob", "set z=b\nmeasure\n") == "ok\n"
+    expect post("cy", "set x=b y=b\nmeasure\n") == "ok\n"
+    expect receive("meter") == "measure 1\n"
+    wait(10s)
+    expect send("meter", "reading 1 5\n") == "set 2 z=b\n"
+    expect receive("cy") == ""
+    expect send("meter", "rejected 2\n") == ""
+    expect receive("cy") == "error unreachable\n"
+  })
+}
+
 test "a script that measures again at once keeps its setup, and one that doesn't loses it"
     with scenarios {
   with_linger(500ms, () => {

@@ -26,6 +26,14 @@ pub fn plan_for(rules: Catalog, position: Setup, line: [Request], index: Int) ->
   Plan { index, route: found }
 }
 
+// Returns the part of the line that's worth searching routes for. Once the oldest request is
+// overdue, no time is spent on any other, not even to refuse it.
+pub fn contenders(line: [Request], now: MonotonicTime, max_wait: Duration) -> [Request] {
+  require line.size > 0
+
+  if now - line[0].asked_at >= max_wait { line[..1] } else { line }
+}
+
 // Returns the plan that takes the least time, and on a tie the oldest request's.
 pub fn closest(rules: Catalog, position: Setup, line: [Request]) -> Plan fails Unroutable {
   require line.size > 0

@@ -95,7 +95,8 @@ fn await_request(edit connection: Connection, newest: Ticket, timeout: Duration)
 
 // A search can be long, so it runs beside the scripts' tasks, and the clock is read after it.
 fn next_plan(meter: Meter, line: [Request], max_wait: Duration) -> Plan {
-  favorite = cores.compute(() => schedule.closest(meter.catalog, meter.position, line))
+  contenders = schedule.contenders(line, Clock.monotonic(), max_wait)
+  favorite = cores.compute(() => schedule.closest(meter.catalog, meter.position, contenders))
     else fail EndReason.draining
   index = schedule.choose(line, favorite, Clock.monotonic(), max_wait)
   if index == favorite.index { return favorite }
