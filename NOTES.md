@@ -17,3 +17,24 @@
 4. Once I've waited for the limit, nobody who asked after me goes before me.
 5. Each measurement that I ask for gets one answer, and it's mine.
 6. Nothing that another script does changes my settings, even those that I never named.
+
+## Other rules
+- A setup's closeness is the time that its route takes by the table, detours included. On a tie the
+  older request goes first. Only the eight that look closest without detours are compared.
+- A closer setup doesn't go first if its changes would run up to the limit of someone that it passes.
+- A turn is one measurement, and is never interrupted.
+- The pause after a reading is no longer than the changes that it might save, and ends as soon as
+  that script asks again.
+- A script takes its defaults from the first table that it meets, and keeps them if the instrument
+  comes back with others. If one of its settings is gone from the new table, it has to `reset`.
+- If a value that was only a detour is rejected, the turn tries another route, up to three in all.
+  After a rejection, the instrument stays where it got to, and the next turn starts from there.
+- `measure` takes no arguments. Whatever affects a reading has to be a setting, so that it's restored.
+- When the instrument is lost, every request in line is answered with an error, and none is retried.
+- A script that closes only its sending side still gets its answers. So one that quits while it's in
+  line may still cost a turn.
+- An instrument is refused if another is connected, if it dials in with a forbidden combination, or
+  if a `forbid` line names something that no earlier line declared. A change may take up to a day.
+- An idle instrument is pinged every 15 s. Its replies can be up to 16 KiB, with no control
+  characters but tabs.
+- At SIGTERM, the turn in progress has about three seconds to finish.

@@ -1,3 +1,107 @@
 # An Instrument for Everyone
 
-A relay that lets several scripts each believe they own one laboratory instrument.
+A relay that lets several scripts each believe they own one laboratory instrument. It remembers each
+script's settings, and restores them in a safe order before that script's measurements. Closer setups
+go first, until someone has waited too long.
+
+## Try it
+
+Build it, start it, and connect the pretend light meter:
+
+    stet build
+    tmp/main --scripts 127.0.0.1:7100 --instrument 127.0.0.1:7101 &
+    sleep 1; python3 demo/meter.py 127.0.0.1 7101 &
+
+Then run two scripts, here from bash:
+
+    exec 3<>/dev/tcp/127.0.0.1/7100 4<>/dev/tcp/127.0.0.1/7100
+    ask() { echo "$2" >&$1; head -n 1 <&$1; }
+    ask 3 "set range=low filter=dark shutter=open"    # ok
+    ask 4 "set shutter=open"                          # ok
+    ask 3 measure                                     # reading 4.2 lux
+    ask 4 measure                                     # reading 420 lux
+
+The meter prints what it's told. For the second script, it raises its range before the filter comes out.
+
+| Option | Default | |
+|-|-|-|
+| `--max-wait` | 10s | How long a script may be passed over. After that, only those that asked earlier go first. |
+| `--linger` | 100ms | How long a setup is kept after a reading, in case its script measures again. |
+| `--reply-timeout` | 30s | How long the instrument has to reply, on top of a change's time. Raise it for long measurements. |
+
+There's no sign-in or encryption, so use addresses that only the laboratory can reach. Nothing is saved.
+
+## The protocol
+
+Both sides send lines of UTF-8 over TCP. A name or a value is up to 64 printable ASCII characters,
+without spaces or `=`.
+
+### For a script
+
+A setup lasts as long as its connection. Commands are answered in order, and can be sent ahead.
+
+| Send | Reply |
+|-|-|
+| `set NAME=VALUE …` | `ok`, or `warning PROBLEM`. Either way it's remembered, and the instrument isn't touched yet. |
+| `reset` | The same. It puts every setting back to its default, and forgets misspelled ones. |
+| `measure` | `reading TEXT`, `error PROBLEM`, or an error below |
+| `show` | `setup NAME=VALUE …` |
+| `table` | `table N` and then the table's N lines, or `error no-instrument` |
+
+A PROBLEM is `no-instrument`, `unknown-setting NAME`, `unknown-value NAME=VALUE` or
+`forbidden NAME=VALUE …`. A measurement can also end in:
+
+| | |
+|-|-|
+| `error rejected NAME=VALUE REASON` | The instrument rejected a change on the way. |
+| `error failed REASON` | It was set up, but couldn't measure. |
+| `error unreachable` | Every route to this setup passes through a forbidden combination. |
+| `error too-hard` | The search for a route gave up. That takes many settings or values tied together by rules. |
+| `error instrument-lost` | It hung up, fell silent or made no sense, or the relay is stopping. |
+
+The connection is closed after `error bad-command`, `error too-long` (a line over 16 KiB),
+`error too-many-settings` (over 128 names) and `error full` (no room for another connection).
+
+### For the instrument
+
+It dials in and sends its table, of up to 64 settings and 256 KiB. The last line says how it's set now.
+
+    setting range 200 high low            the name, milliseconds for a change, and values (default first)
+    setting filter 1000 clear dark
+    forbid range=low filter=clear         no setup may have all of these values at once
+    ready range=high filter=dark
+
+The relay replies `ok`, or `error REASON` and hangs up. Then it sends one numbered command at a time:
+
+| Command | Reply |
+|-|-|
+| `set 7 range=low` | `ok 7` once the change is complete, or `rejected 7 REASON` if nothing changed |
+| `measure 8` | `reading 8 TEXT` or `failed 8 REASON` |
+| `ping 9` | `ok 9` |
+
+After a late or an unexpected line, the relay hangs up, and the instrument has to dial in again. The
+relay only knows what it's told. So if a change half happens, or someone turns a knob, the instrument
+has to hang up, come to rest and dial in again. demo/meter.py is a small example.
+
+## What's proved, checked and tested
+
+**Proved**
+- The relay's record of the instrument's settings takes on a change exactly when the reply to it was
+  read as `ok`, and never holds a forbidden combination. Reading replies is only tested.
+- Once a change on a route is rejected, that route ends with no measurement.
+- A `set` changes just the settings that it names, and filling in defaults overwrites none.
+- The rule that picks a turn never passes over a request that has waited for the limit, and a pause
+  never runs past anyone's limit. Giving it the line in order, and following it, are only tested.
+
+**Checked on every call,** by checks that are proved to come before the command is sent. If one
+failed, the relay would hang up on the instrument.
+- No change leads from the recorded settings to a forbidden combination.
+- A measurement is only taken when the recorded settings are exactly those of the request.
+
+**Only tested**
+- Routes are found when they exist, and are the quickest, by comparison with a plain search on
+  thousands of small tables. Where there are too many orders to compare, any safe route is taken.
+- Each request carries its own script's setup, and each answer reaches that script. That's tried with
+  several scripts at once, and an instrument that rejects changes and hangs up partway.
+- Reading the table and the commands, finding the closest setup, timeouts and shutdown.
+- 300 scripts on the largest table, through the built program.
