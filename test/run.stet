@@ -73,11 +73,20 @@ fn play_script(port: net.Port, index: Int) {
   for round in 0..2 {
     wanted = words_of(List.filled(setting_count, (index + round) % value_count))
     if exchange(edit connection, "set {wanted}") != "ok" { panic("the setup wasn't taken") }
-    reply = exchange(edit connection, "measure")
+    connection.send("measure\n")
+
+    // Half of the scripts close their sending side while they're still in line.
+    if round == 1 and index % 2 == 0 {
+      connection.send("table\n")
+      Net.shutdown(socket)
+    }
+
+    reply = connection.read_line(1000).utf8_lossy()
     if reply != "reading {wanted}" { panic("a wrong answer: {reply}") }
   }
 
-  line_count = exchange(edit connection, "table").trim_prefix("table ").to_int()
+  if index % 2 == 1 { connection.send("table\n") }
+  line_count = connection.read_line(1000).utf8_lossy().trim_prefix("table ").to_int()
   for _ in 0..(line_count else panic("no table")) { _ = connection.read_line(1000) }
 }
 
