@@ -10,7 +10,9 @@ Build it, start it, and connect the pretend light meter:
 
     stet build
     tmp/main --scripts 127.0.0.1:7100 --instrument 127.0.0.1:7101 &
-    sleep 1; python3 demo/meter.py 127.0.0.1 7101 &
+    sleep 1
+    python3 demo/meter.py 127.0.0.1 7101 &
+    sleep 1
 
 Then run two scripts, here from bash:
 
@@ -87,7 +89,7 @@ has to hang up, come to rest and dial in again. demo/meter.py is a small example
 
 **Proved**
 - The relay's record of the instrument's settings takes on a change exactly when the reply to it was
-  read as `ok`, and never holds a forbidden combination. Reading replies is only tested.
+  read as `ok`. Reading replies is only tested.
 - Once a change on a route is rejected, that route ends with no measurement.
 - A `set` changes just the settings that it names, and filling in defaults overwrites none.
 - The rule that picks a turn never passes over a request that has waited for the limit, and a pause
