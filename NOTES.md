@@ -26,7 +26,8 @@
 - The pause after a reading is no longer than the changes that it might save, and ends as soon as
   that script asks again.
 - A script takes its defaults from the first table that it meets, and keeps them if the instrument
-  comes back with others. If one of its settings is gone from the new table, it has to `reset`.
+  comes back with others. A setting that the new table adds gets its default. If one of the script's
+  settings is gone, it has to `reset`. If a value is gone or newly forbidden, it has to `set` another.
 - If a value that was only a detour is rejected, the turn tries another route, up to three in all.
   After a rejection, the instrument stays where it got to, and the next turn starts from there.
 - `measure` takes no arguments. Whatever affects a reading has to be a setting, so that it's restored.

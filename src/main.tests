@@ -293,6 +293,96 @@ test "the reading of a script that left goes to nobody else" with scenarios {
   })
 }
 
+// ## Coming back with another table
+
+const first_table = "setting range 0 high low\nsetting units 0 lux watts"
+
+// Ann asks for the low range and takes the default units, and then the instrument hangs up.
+fn meet_first_table() {
+  dial_in(first_table, "range=high units=lux")
+  expect send("ann", "set range=low\n") == "ok\n"
+  hang_up()
+}
+
+test "a setup that the new table can't take isn't measured until its script mends it"
+    with scenarios {
+  (lines, position, problem, mend) = each([
+    ("setting units 0 lux watts", "units=lux", "unknown-setting range", "reset"),
+    ("setting range 0 high low", "range=high", "unknown-setting units", "reset"),
+    (
+      "setting range 0 high\nsetting units 0 lux watts",
+      "range=high units=lux",
+      "unknown-value range=low",
+      "set range=high",
+    ),
+    (
+      "setting range 0 high low\nsetting units 0 watts",
+      "range=low units=watts",
+      "unknown-value units=lux",
+      "set units=watts",
+    ),
+    (
+      "setting range 0 high low\nsetting units 0 lux watts\nforbid range=low units=lux",
+      "range=low units=watts",
+      "forbidden range=low units=lux",
+      "set units=watts",
+    ),
+  ])
+  with_relay(() => {
+    meet_first_table()
+    dial_in(lines, position)
+    expect send("ann", "measure\nshow\n") == "error {problem}\nsetup range=low units=lux\n"
+    expect receive("meter") == ""
+    expect post("ann", "{mend}\nmeasure\n") == "ok\n"
+    expect receive("meter") == "measure 1\n"
+    expect send("meter", "reading 1 5\n") == ""
+    expect receive("ann") == "reading 5\n"
+  })
+}
+
+test "a setup is measured again once a table that allows it is back" with scenarios {
+  with_relay(() => {
+    meet_first_table()
+    dial_in("setting units 0 watts", "units=watts")
+    expect send("ann", "measure\n") == "error unknown-setting range\n"
+    hang_up()
+    dial_in(first_table, "range=high units=watts")
+    expect post("ann", "measure\n") == ""
+    expect receive("meter") == "set 1 range=low\n"
+    expect send("meter", "ok 1\n") == "set 2 units=lux\n"
+    expect send("meter", "ok 2\n") == "measure 3\n"
+  })
+}
+
+test "an added setting goes to its default, by the new table's rules" with scenarios {
+  with_relay(() => {
+    meet_first_table()
+    dial_in(
+      "{first_table}\nsetting gain 0 1 10\nforbid range=low gain=10",
+      "range=high units=lux gain=10",
+    )
+    expect post("ann", "measure\n") == ""
+    expect receive("meter") == "set 1 gain=1\n"
+    expect send("meter", "ok 1\n") == "set 2 range=low\n"
+    expect send("meter", "ok 2\n") == "measure 3\n"
+  })
+}
+
+// The network holds one copy of the long table. The second holds up the `measure` behind it.
+test "a setting that's added while a script is slow to read gets its default too" with scenarios {
+  with_relay(() => {
+    long_table = "setting nm 0 {List.filled_by(9000, i => "{i}").join(" ")}"
+    dial_in(long_table, "nm=0")
+    _ = write_bytes("ann", "table\nmeasure\ntable\nmeasure\n", 0s)
+    expect receive("meter") == "measure 1\n"
+    expect send("meter", "reading 1 5\n") == ""
+    hang_up()
+    dial_in("setting nm 0 0\nsetting gain 0 1 10", "nm=0 gain=10")
+    expect receive("ann").replace(long_table, "…") == "table 1\n…\nreading 5\ntable 1\n…\n"
+    expect receive("meter") == "set 1 gain=1\n"
+  })
+}
+
 // ## Taking turns
 
 test "a closer setup goes first, until someone has waited for the limit" with scenarios {

@@ -54,6 +54,7 @@ pub fn handle_connection(edit connection: listener.Connection) {
         acknowledge(edit wanted)
       }
       :measure => {
+        connection.flush()  // The table may change during this wait, so the defaults come after it.
         adopt_defaults(edit wanted)
         measure(edit connection, wanted, edit last_ticket)
       }
@@ -100,7 +101,6 @@ fn leave_line(ticket: Ticket) {
 }
 
 fn measure(edit connection: listener.Connection, wanted: Setup, edit last_ticket: Ticket?) -> Text {
-  connection.flush()
   ticket = shared_state.change(
     Shared,
     (state, tx) => state.submit(edit tx, wanted, last_ticket, Clock.monotonic()),
