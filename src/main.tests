@@ -8,21 +8,11 @@ import ./fixtures { light_meter }
 
 const at_rest = "range=high filter=clear shutter=closed units=lux"
 
-fn with_relay(scene: fn()) { with_linger(100ms, scene) }
+fn with_relay(scene: fn()) { with_options("", scene) }
 
-fn with_linger(linger: Duration, scene: fn()) {
-  scenarios.run(
-    main,
-    settings: [
-      "--scripts",
-      "127.0.0.1:8090",
-      "--instrument",
-      "127.0.0.1:7001",
-      "--linger",
-      "{linger}",
-    ],
-    scene,
-  )
+fn with_options(options: Str, scene: fn()) {
+  arguments = "--scripts 127.0.0.1:8090 --instrument 127.0.0.1:7001 {options}"
+  scenarios.run(main, settings: arguments.words().list(), scene)
 }
 
 // Sends text on the named connection, which stays open, and returns what arrives within a second.
@@ -280,6 +270,36 @@ test "a change gets its own time and the reply timeout, however the reply trickl
   })
 }
 
+test "each kind of command has until --reply-timeout, and no longer" with scenarios {
+  timeout = each(3s, 2m)
+  (request, command, change_time) = each([
+    ("set lamp=on\nmeasure\n", "set 1 lamp=on\n", 4s),
+    ("measure\n", "measure 1\n", 0s),
+    ("", "ping 1\n", 0s),
+  ])
+  with_options("--reply-timeout {timeout}", () => {
+    dial_in("setting lamp 4000 off on", "lamp=off")
+    _ = post("ann", request)
+    expect exchange("meter", "", 16s) == command
+    expect exchange("meter", "", change_time + timeout - 500ms) == ""
+    expect receive("meter") == "error no-reply\n"
+  })
+}
+
+// The listeners have timeouts of their own, which mustn't cut in.
+test "a long --reply-timeout allows a long measurement, even if its reply pauses" with scenarios {
+  with_options("--reply-timeout 5m", () => {
+    dial_in()
+    expect post("ann", "measure\n") == ""
+    expect receive("meter") == "measure 1\n"
+    wait(2m)
+    expect send("meter", "reading 1 ") == ""
+    wait(2m)
+    expect send("meter", "5\n") == ""
+    expect receive("ann") == "reading 5\n"
+  })
+}
+
 test "the reading of a script that left goes to nobody else" with scenarios {
   with_relay(() => {
     dial_in()
@@ -400,6 +420,56 @@ test "a closer setup goes first, until someone has waited for the limit" with sc
   })
 }
 
+test "--max-wait says how long a script may be passed over" with scenarios {
+  (max_wait, waited, next_command) = each([
+    (0s, 0s, "set 2 filter=dark\n"),
+    (3s, 2s, "measure 2\n"),
+    (3s, 3s, "set 2 filter=dark\n"),
+    (25s, 24s, "measure 2\n"),
+    (25s, 25s, "set 2 filter=dark\n"),
+  ])
+  with_options("--max-wait {max_wait}", () => {
+    dial_in()
+    expect post("ann", "measure\n") == ""
+    expect post("bob", "set filter=dark\nmeasure\n") == "ok\n"
+    expect post("cy", "measure\n") == ""
+    expect receive("meter") == "measure 1\n"
+    wait(waited)
+    expect send("meter", "reading 1 5\n") == next_command
+  })
+}
+
+// Each script turns on a setting of its own, and the later it asks, the quicker that is to change.
+test "twelve scripts go closest first, or in order of arrival once they're overdue" with scenarios {
+  (waited, expected) = each([
+    (0s, [11, 10, 9, 8, 7, 6, 5, 4, 3, 2, 1, 0]),
+    (20s, [0, 1, 2, 3, 4, 5, 6, 7, 8, 9, 10, 11]),
+  ])
+  with_options("--max-wait 20s", () => {
+    dial_in(
+      List.filled_by(12, i => "setting s{i} {100 - i} off on").join("\n"),
+      List.filled_by(12, i => "s{i}=off").join(" "),
+    )
+    expect post("ann", "measure\n") == ""
+    for i in 0..12 {
+      expect post("script-{i}", "set s{i}=on\nmeasure\n") == "ok\n"
+    }
+
+    expect receive("meter") == "measure 1\n"
+    wait(waited)
+
+    // Every change is rejected, so each turn is one command, and starts from the same settings.
+    var command = send("meter", "reading 1 5\n")
+    for turn, i in expected {
+      expect command == "set {turn + 2} s{i}=on\n"
+      command = send("meter", "rejected {turn + 2}\n")
+      expect receive("script-{i}") == "error rejected s{i}=on\n"
+    }
+
+    expect command == ""
+  })
+}
+
 // Finding that out takes time, and scripts that kept asking could otherwise hold up the line
 // forever.
 test "a setup that can't be reached isn't looked at before an overdue one" with scenarios {
@@ -422,7 +492,7 @@ test "a setup that can't be reached isn't looked at before an overdue one" with 
 
 test "a script that measures again at once keeps its setup, and one that doesn't loses it"
     with scenarios {
-  with_linger(500ms, () => {
+  with_options("--linger 500ms", () => {
     dial_in()
     expect post("ann", "measure\n") == ""
     expect post("bob", "set filter=dark\nmeasure\n") == "ok\n"

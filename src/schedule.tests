@@ -12,7 +12,7 @@ const lines = """
   """
 
 // Each request is a setup and how long it has waited, with a limit of 10 s.
-fn next_of(requests: [(Str, Duration)]) -> Int {
+fn next_of(requests: [(Text, Duration)]) -> Int {
   rules = catalog_of(lines)
   now = Clock.monotonic()
   var position = Setup(), line = List<Request>()
@@ -34,6 +34,23 @@ test "the closest setup goes first, and on a tie the oldest" {
 
 test "a setup isn't close if the way to it is long" {
   expect next_of([("detector=b mode=b", 2s), ("range=low", 1s)]) == 1
+}
+
+test "the closest setup is found wherever it is in a long line" {
+  place = each(0..20)
+  expect next_of(List.filled_by(20, i => (if i == place { "range=low" } else { "lamp=off" }, 1s)))
+    == place
+}
+
+test "only the eight setups that look closest are compared" {
+  looks_close = ("detector=b mode=b", 2s)
+  expect next_of(List.filled(7, looks_close) + [("range=low", 1s)]) == 7
+  expect next_of(List.filled(8, looks_close) + [("range=low", 1s)]) == 0
+}
+
+test "an overdue setup goes first, though it isn't among the eight" {
+  expect next_of([("lamp=off", 9s)] + List.filled(20, ("", 1s))) == 1
+  expect next_of([("lamp=off", 10s)] + List.filled(20, ("", 1s))) == 0
 }
 
 test "nobody is passed by a turn whose changes would run up to their limit" {
