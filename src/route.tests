@@ -114,7 +114,8 @@ fn World.allows(self, position: [Int]) -> Bool {
 }
 
 // The least time to each position that can be reached, found by improving until nothing improves.
-fn World.least_times(self, start: [Int]) -> Map<List<Int>, Int> {
+// No step sets one of the `barred` values, each a setting and a value.
+fn World.least_times(self, start: [Int], barred: [(Int, Int)] = []) -> Map<List<Int>, Int> {
   var least = Map.of_pairs([(copy start, 0)])
   loop {
     before = copy least
@@ -124,7 +125,9 @@ fn World.least_times(self, start: [Int]) -> Map<List<Int>, Int> {
           var next = copy position
           next[i] = value
           is_better = time + @times[i] < (least.get(next) else Int.max_value())
-          if is_better and @allows(next) { least[next] = time + @times[i] }
+          if is_better and @allows(next) and not barred.has((i, value)) {
+            least[next] = time + @times[i]
+          }
         }
       }
     }
@@ -133,12 +136,16 @@ fn World.least_times(self, start: [Int]) -> Map<List<Int>, Int> {
   }
 }
 
+fn numbers_of(step: Choice) -> (Int, Int) {
+  setting = step.setting[1..].to_int() else panic("not a setting")
+  (setting, step.value.to_int() else panic("not a value"))
+}
+
 // Takes the steps, expecting each to be allowed, and returns where they end and how long they took.
 fn World.walk(self, start: [Int], steps: [Choice]) -> (List<Int>, Int) {
   var position = copy start, time = 0
   for step in steps {
-    i = step.setting[1..].to_int() else panic("not a setting")
-    value = step.value.to_int() else panic("not a value")
+    (i, value) = numbers_of(step)
     expect value < @sizes[i] and value != position[i]
     position[i] = value
     time += @times[i]
@@ -174,4 +181,43 @@ test "a route is found whenever there is one, and it's safe and the quickest" {
   }
 
   expect detours > 100 and dead_ends > 100
+}
+
+// As in a turn, the instrument takes a route as far as one of its detours, and rejects that.
+test "after a detour is rejected, the route is the quickest that doesn't use it" {
+  var rng = random.new(2), other_ways = 0, third_ways = 0, dead_ends = 0
+  for _ in 0..10_000 {
+    world = random_world(edit rng)
+    var position = world.sizes.map(size => rng.below(size))
+    if not world.allows(position) { continue }
+
+    rules = catalog_of(world.lines())
+    for _ in 0..20 {
+      goal = world.sizes.map(size => rng.below(size))
+      if not world.allows(goal) { continue }
+      wanted = setup_of(words_of(goal))
+      var route = plan(rules, setup_of(words_of(position)), wanted) catch _ { continue }
+      var avoid = List<Choice>()
+      loop {
+        detours = route.steps.filter(step => wanted[step.setting] != step.value)
+        rejected = rng.choice(detours) else break
+        position = world.walk(position, route.steps[..try route.steps.find(rejected)]).0
+        avoid.push(rejected)
+
+        least = world.least_times(position, avoid.map(numbers_of))
+        route = plan(rules, setup_of(words_of(position)), wanted, avoid) catch e {
+          expect e is :unreachable and not least.has(goal)
+          dead_ends += 1
+          break
+        }
+
+        expect world.walk(position, route.steps) == (goal, least[goal])
+        expect route.time.ms() == least[goal]
+        expect not route.steps.any(step => avoid.has(step))
+        if avoid.size == 1 { other_ways += 1 } else { third_ways += 1 }
+      }
+    }
+  }
+
+  expect other_ways > 100 and third_ways > 100 and dead_ends > 100
 }
