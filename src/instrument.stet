@@ -27,6 +27,14 @@ fn detach() {
 }
 
 pub fn handle_connection(edit connection: listener.Connection, timing: turns.Timing) {
+  with_meter(edit connection, (peer, meter) => turns.serve(edit peer, edit meter, timing))
+}
+
+// Reads the table, and holds the instrument's place for as long as `serve` runs.
+fn with_meter(
+  edit connection: listener.Connection,
+  serve: fn(edit listener.Connection, edit Meter) fails Broken | listener.EndReason,
+) {
   var meter = read_table(edit connection) catch BadTable { reason } {
     Log.line("refused an instrument's table: {reason}")
     return connection.send("error {reason}\n")
@@ -40,7 +48,7 @@ pub fn handle_connection(edit connection: listener.Connection, timing: turns.Tim
   Log.line("an instrument dialed in, with {meter.position.size} settings")
   connection.send("ok\n")
   connection.idle_timeout = forever
-  turns.serve(edit connection, edit meter, timing) catch Broken(why) {
+  serve(edit connection, edit meter) catch Broken(why) {
     reason = match why {
       :no_reply => "no-reply"
       :bad_reply => "bad-reply"

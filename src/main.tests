@@ -5,44 +5,13 @@ import server/scenarios {
   checkpoint, close, connect_to, send_sigterm, wait, write_bytes, write_bytes_until,
 }
 import ./fixtures { light_meter }
-
-const at_rest = "range=high filter=clear shutter=closed units=lux"
+import ./peers { at_rest, dial_in, expect_goodbye, hang_up, post, receive, send }
 
 fn with_relay(scene: fn()) { with_options("", scene) }
 
 fn with_options(options: Str, scene: fn()) {
   arguments = "--scripts 127.0.0.1:8090 --instrument 127.0.0.1:7001 {options}"
   scenarios.run(main, settings: arguments.words().list(), scene)
-}
-
-// Sends text on the named connection, which stays open, and returns what arrives within a second.
-fn send(connection: Str, text: Str) -> Text {
-  write_bytes(connection, text, 1s).bytes().utf8_lossy()
-}
-
-// Sends text, and expects the relay to reply and hang up.
-fn expect_goodbye(connection: Str, text: Str, goodbye: Str) {
-  reply = write_bytes(connection, text, 1s)
-  expect reply.bytes().utf8_lossy() == goodbye
-  expect reply.is_closed()
-  close(connection)
-}
-
-fn receive(connection: Str) -> Text { send(connection, "") }
-
-// Sends text, and doesn't stay for a reply that's slow to come.
-fn post(connection: Str, text: Str) -> Text {
-  write_bytes(connection, text, 10ms).bytes().utf8_lossy()
-}
-
-fn dial_in(lines: Str = light_meter, position: Str = at_rest) {
-  connect_to("meter", 7001)
-  expect send("meter", "{lines}\nready {position}\n") == "ok\n"
-}
-
-fn hang_up() {
-  close("meter")
-  wait(100ms)
 }
 
 // ## A script's setup

@@ -56,6 +56,11 @@ fn Meter.change(edit self, edit link: Link, edit connection: Connection, step: C
     }
   }
 
+  // It's to a value in the table. No rule could cover any other.
+  claim before Link.change(choice: sent) {
+    (old @catalog).settings.get(sent.setting) is some(setting) and setting.values.has(sent.value)
+  }
+
   // It's remembered exactly when the instrument accepts it.
   claim if Link.change returned :accepted {
     every setting: Text {
@@ -68,11 +73,14 @@ fn Meter.change(edit self, edit link: Link, edit connection: Connection, step: C
   claim if succeeds { last Link.change returned reply and reply == result }
   claim identical(@catalog, old @catalog)
 
+  known = @catalog.settings.get(step.setting) else panic("the route has an unknown setting")
+  if not known.values.has(step.value) { panic("the route has an unknown value") }
+
   var next = copy @position
   next[step.setting] = step.value
   if @catalog.conflict(next) is not none { panic("the route has a forbidden step") }
 
-  verdict = link.change(edit connection, step, @catalog.settings[step.setting].change_time)
+  verdict = link.change(edit connection, step, known.change_time)
   if verdict is :accepted { @position = next }
   verdict
 }
