@@ -1,6 +1,6 @@
 // An instrument's table: its settings, how long each takes to change, and the combinations that it
 // forbids.
-import ./setup { Choice, Setup, is_word, max_settings }
+import ./setup { Choice, Setup, is_plain, is_word, max_settings }
 
 type ChangeMs = Int where 0 <= it <= 24 * 3_600_000
 
@@ -13,6 +13,10 @@ pub type Catalog {
   // Each of these names some of the settings, and forbids every setup that has all of its values.
   pub readonly forbidden: List<Setup> = [],
 }
+  // No name or value can pass for another, or for a second command.
+  claim every name, setting in @settings {
+    is_plain(name) and every value in setting.values { is_plain(value) }
+  }
 
 pub fn Catalog.new() -> Catalog { Catalog {} }
 

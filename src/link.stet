@@ -2,7 +2,7 @@
 // reply has to repeat, so a stray or repeated `ok` can't confirm a change that wasn't made.
 import tasks
 import server/listener { Connection }
-import ./setup { Choice }
+import ./setup { Choice, is_plain }
 
 const max_reply_size = 16 << 10
 
@@ -13,8 +13,21 @@ pub type Verdict = accepted | rejected(reason: Text)
 pub type Measurement = reading(Text) | failed(reason: Text)
 
 pub type Link { reply_timeout: Duration, last_number: Int = 0 }
+  // Each command takes a new number, even if it fails.
+  claim every method { @last_number == old @last_number + 1 }
 
 pub fn Link.new(reply_timeout: Duration) -> Link { Link { reply_timeout } }
+
+// Whether `line` is `WORD NUMBER TEXT`. The text may be empty, and may have blanks around it.
+spec fn is_reply(line: [u8], word: [u8], number: Int, text: [u8]) -> Bool {
+  head = word + " " + signed_decimal(number)
+  if line == head { return text.size == 0 }
+  (head + " ").is_prefix_of(line) and line[head.size + 1..].trim() == text
+}
+
+spec fn instrument_said(word: [u8], number: Int, text: [u8]) -> Bool {
+  last Connection.read_line returned line and is_reply(line, word, number, text)
+}
 
 pub fn Link.change(
   edit self,
@@ -22,6 +35,29 @@ pub fn Link.change(
   choice: Choice,
   change_time: Duration,
 ) -> Verdict {
+  proved require is_plain(choice.setting), is_plain(choice.value)
+
+  // What's sent names this change, and nothing else.
+  claim before Connection.send(_, bytes) {
+    bytes == "set {old @last_number + 1} {choice.setting}={choice.value}\n"
+  }
+
+  // It's sent once, and then one line is read.
+  claim Connection.send.calls.size <= 1 and Connection.read_line.calls.size <= 1
+  claim before Connection.read_line { Connection.send returned _ }
+
+  // Only `ok` with this command's number accepts it, and that always does.
+  claim if succeeds {
+    match result {
+      :accepted => instrument_said("ok", @last_number, "")
+      :rejected(reason) => instrument_said("rejected", @last_number, reason)
+    }
+  }
+
+  claim if last Connection.read_line returned line and line == "ok {@last_number}" {
+    succeeds and result is :accepted
+  }
+
   match @exchange(edit connection, "set", " {choice.setting}={choice.value}", change_time) {
     Reply { word: "ok", text: "" } => :accepted
     Reply { word: "rejected", text } => :rejected(text)
@@ -30,6 +66,17 @@ pub fn Link.change(
 }
 
 pub fn Link.measure(edit self, edit connection: Connection) -> Measurement {
+  claim before Connection.send(_, bytes) { bytes == "measure {old @last_number + 1}\n" }
+
+  // The result is the instrument's reply to this very command.
+  claim before Connection.read_line { Connection.send returned _ }
+  claim if succeeds {
+    match result {
+      :reading(text) => instrument_said("reading", @last_number, text)
+      :failed(reason) => instrument_said("failed", @last_number, reason)
+    }
+  }
+
   match @exchange(edit connection, "measure", "", 0s) {
     Reply { word: "reading", text } if text != "" => :reading(text)
     Reply { word: "failed", text } => :failed(text)
@@ -38,6 +85,8 @@ pub fn Link.measure(edit self, edit connection: Connection) -> Measurement {
 }
 
 pub fn Link.ping(edit self, edit connection: Connection) {
+  claim before Connection.send(_, bytes) { bytes == "ping {old @last_number + 1}\n" }
+
   reply = @exchange(edit connection, "ping", "", 0s)
   if reply != (Reply { word: "ok", text: "" }) { fail Broken.bad_reply }
 }
@@ -68,6 +117,9 @@ fn Link.exchange(
 // Reads `WORD NUMBER [TEXT]`. The text goes on to a script, where a control character such as CR
 // could pass for the end of the answer.
 fn parse_reply(line: [u8], number: Int) -> Reply? {
+  claim if result is some(reply) { is_reply(line, reply.word, number, reply.text) }
+  claim if line == "ok {number}" { result == Reply { word: "ok", text: "" } }
+
   if line.any(byte => byte < ' ' and byte != '\t') { return none }
   (word, rest) = (try line.utf8()).cut(' ')
   (echoed, text) = (try rest).cut(' ')

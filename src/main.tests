@@ -222,6 +222,34 @@ test "after an unclear reply, the instrument has to say again how it's set" with
   })
 }
 
+test "only a clear reply with the right number answers a measurement or a ping" with scenarios {
+  with_relay(() => {
+    for reply in ["ok 1", "reading 1", "reading 2 5", "reading 01 5", "failed 2", "rejected 1"] {
+      dial_in()
+      expect post("ann", "measure\n") == ""
+      expect receive("meter") == "measure 1\n"
+      expect_goodbye("meter", "{reply}\n", "error bad-reply\n")
+      expect receive("ann") == "error instrument-lost\n"
+    }
+
+    for reply in ["ok 2", "ok 1 but", "rejected 1"] {
+      dial_in()
+      expect exchange("meter", "", 16s) == "ping 1\n"
+      expect_goodbye("meter", "{reply}\n", "error bad-reply\n")
+    }
+  })
+}
+
+test "a repeated ok doesn't confirm the next change" with scenarios {
+  with_relay(() => {
+    dial_in()
+    expect post("ann", "set range=low filter=dark\nmeasure\n") == "ok\n"
+    expect receive("meter") == "set 1 range=low\n"
+    expect_goodbye("meter", "ok 1\nok 1\n", "set 2 filter=dark\nerror bad-reply\n")
+    expect receive("ann") == "error instrument-lost\n"
+  })
+}
+
 test "a change gets its own time and the reply timeout, however the reply trickles" with scenarios {
   with_relay(() => {
     dial_in("setting lamp 60000 off on", "lamp=off")

@@ -17,8 +17,15 @@ pub fn update(edit wanted: Setup, changes: Setup) {
   for setting, value in changes { wanted[setting] = value }
 }
 
+// Whether `text` has nothing that would end a name, a word or a line on the wire.
+pub spec fn is_plain(text: [u8]) -> Bool {
+  every byte in text { byte > ' ' and byte != '=' }
+}
+
 // Whether this can be the name of a setting or of a value.
 pub fn is_word(text: Str) -> Bool {
+  claim if result { is_plain(text) }
+
   1 <= text.size <= max_word_size and text.bytes.all(byte => byte is '!'..='~' and byte != '=')
 }
 

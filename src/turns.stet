@@ -24,6 +24,10 @@ pub data Timing {
 
 // Returns at a shutdown, and fails when the instrument is lost.
 pub fn serve(edit connection: Connection, edit meter: Meter, timing: Timing) {
+  // Every line goes through one Link, so no two commands have the same number.
+  claim Link.new.calls.size <= 1
+  claim never uses Connection.send except [Link.change, Link.measure, Link.ping]
+
   var link = Link(timing.reply_timeout), last_turn: LastTurn? = none
   while not listener.is_draining() {
     (line, newest) = shared_state.read(Shared, state => (state.line(), state.last_ticket))
