@@ -120,8 +120,9 @@ fn parse_reply(line: [u8], number: Int) -> Reply? {
   claim if result is some(reply) { is_reply(line, reply.word, number, reply.text) }
   claim if line == "ok {number}" { result == Reply { word: "ok", text: "" } }
 
-  if line.any(byte => byte < ' ' and byte != '\t') { return none }
-  (word, rest) = (try line.utf8()).cut(' ')
+  whole = try line.utf8()
+  if whole.chars.any(c => (c < ' ' and c != '\t') or c is '\u{7f}'..='\u{9f}') { return none }
+  (word, rest) = whole.cut(' ')
   (echoed, text) = (try rest).cut(' ')
   if echoed != "{number}" { return none }
   Reply { word, text: (text else "").trim() }
@@ -130,3 +131,5 @@ fn parse_reply(line: [u8], number: Int) -> Reply? {
 expect parse_reply("reading 7 1.5 lux", 7) == Reply { word: "reading", text: "1.5 lux" }
 expect parse_reply("ok 7", 7) == Reply { word: "ok", text: "" }
 expect parse_reply(each("", "ok", "ok 6", "ok 77", "reading 7 1\r2"), 7) is none
+expect parse_reply("reading 7 1{each("\u{7f}", "\u{85}", "\u{9f}")}2", 7) is none
+expect parse_reply("reading 7 5\tµW", 7) == Reply { word: "reading", text: "5\tµW" }
