@@ -30,6 +30,44 @@ pub type Bench {
   waiting: Table<Ticket, Request> = Table(),  // A request stays here during its turn.
   answers: Table<Ticket, Answer> = Table(),
 }
+  // A ticket that's in use has been given out, and has either its own request or an answer.
+  claim every ticket: Ticket {
+    if @waiting.get(ticket) is some(request) {
+      request.ticket == ticket and ticket <= @last_ticket and not @answers.has(ticket)
+    }
+  }
+
+  claim every ticket: Ticket {
+    if @answers.has(ticket) { ticket <= @last_ticket }
+  }
+
+  // A request never changes, and once it has left the line, its ticket never comes back.
+  claim every method {
+    @last_ticket >= old @last_ticket and every ticket: Ticket {
+      if @waiting.has(ticket) and ticket <= old @last_ticket {
+        identical(@waiting.get(ticket), (old @waiting).get(ticket))
+      }
+    }
+  }
+
+  // Only a request in line can get an answer. So none is replaced, and no ticket gets a second.
+  claim every method {
+    every ticket: Ticket {
+      if @answers.has(ticket) and not (old @waiting).has(ticket) {
+        identical(@answers.get(ticket), (old @answers).get(ticket))
+      }
+    }
+  }
+
+// Whether `ticket` has the same request and the same answer in both.
+spec fn is_same_at(now: Bench, was: Bench, ticket: Ticket) -> Bool {
+  identical(now.waiting.get(ticket), was.waiting.get(ticket))
+    and identical(now.answers.get(ticket), was.answers.get(ticket))
+}
+
+spec fn others_are_same(now: Bench, was: Bench, changed: Ticket) -> Bool {
+  every other: Ticket { other == changed or is_same_at(now, was, other) }
+}
 
 fn Bench.visit_tables(edit self, edit visitor: Visitor) {
   @waiting.visit(edit visitor)
@@ -49,17 +87,63 @@ pub fn Bench.attach(edit self, take offered: Frozen<Catalog>) -> Bool {
 
 // No request outlasts the table that it was checked against.
 pub fn Bench.detach(edit self, edit tx: Tx) {
+  claim @catalog is none
+  claim every ticket: Ticket {
+    if (old @waiting).has(ticket) {
+      @answer_for(ticket) == :instrument_lost
+    } else {
+      @answer_for(ticket) == (old self).answer_for(ticket)
+    }
+  }
+
   @catalog = none
-  for ticket in @waiting.keys() { @answer(edit tx, ticket, :instrument_lost) }
+  tickets = tickets_in(@waiting)
+  for done, ticket in tickets {
+    invariant every other: Ticket {
+      if tickets[..done].has(other) {
+        @answers.get(other) is some(:instrument_lost)
+      } else {
+        is_same_at(self, old self, other)
+      }
+    }
+
+    @answer(edit tx, ticket, :instrument_lost)
+  }
+}
+
+pub spec fn is_in_order(line: [Request]) -> Bool {
+  every later in 0..line.size {
+    every earlier in 0..later { line[earlier].ticket <= line[later].ticket }
+  }
 }
 
 // The requests that have no answer yet, the oldest first.
 pub fn Bench.line(self) -> List<Request> {
-  @waiting.keys().sorted().map(ticket => copy @waiting.at(ticket))
+  claim is_in_order(result)
+  claim every request in result { identical(@waiting.get(request.ticket), some(request)) }
+  claim every ticket: Ticket {
+    if @waiting.has(ticket) {
+      any request in result { request.ticket == ticket }
+    }
+  }
+
+  tickets_in(@waiting).sorted().map(ticket => copy @waiting.at(ticket))
+}
+
+fn tickets_in(waiting: Table<Ticket, Request>) -> List<Ticket> {
+  claim every ticket in result { waiting.has(ticket) }
+  claim every ticket: Ticket {
+    if waiting.has(ticket) { result.has(ticket) }
+  }
+
+  waiting.keys()
 }
 
 // Does nothing if the script has left.
 pub fn Bench.answer(edit self, edit tx: Tx, ticket: Ticket, take answer: Answer) {
+  claim if (old @waiting).has(ticket) { @answer_for(ticket) == old answer }
+  claim others_are_same(self, old self, ticket)
+
   if not @waiting.has(ticket) { return }
   @waiting.remove(ticket)
   @answers.put(ticket, answer)
@@ -77,6 +161,19 @@ pub fn Bench.submit(
   follows: Ticket?,
   now: MonotonicTime,
 ) -> Ticket fails Refusal {
+  claim succeeds == (old @catalog is some(rules) and rules.problem(wanted) is none)
+
+  // The request holds this setup and this time, and its ticket is later than any before it.
+  claim if succeeds {
+    result > old @last_ticket
+      and others_are_same(self, old self, result)
+      and @waiting.get(result) is some(request)
+      and request.wanted == wanted
+      and request.asked_at == now
+  } else {
+    identical(self, old self)
+  }
+
   current = @catalog else fail Refusal.no_instrument
   if current.problem(wanted) is some(problem) { fail Refusal.unfit(problem) }
 
@@ -95,6 +192,9 @@ pub fn Bench.submit(
 pub fn Bench.answer_for(self, ticket: Ticket) -> Answer? { @answers.get(ticket) }
 
 pub fn Bench.forget(edit self, ticket: Ticket) {
+  claim not @waiting.has(ticket) and not @answers.has(ticket)
+  claim others_are_same(self, old self, ticket)
+
   @waiting.remove(ticket)
   @answers.remove(ticket)
 }
