@@ -82,6 +82,10 @@ fn Catalog.unknown_in(self, part: Setup) -> Problem? {
 pub fn Catalog.fill_defaults(self, edit wanted: Setup) {
   claim includes(wanted, old wanted)
   claim every name, _ in @settings { wanted.has(name) }
+  claim every name: Text {
+    wanted.get(name) == (old wanted).get(name)
+      or (@settings.get(name) is some(setting) and wanted.get(name) == setting.values[0])
+  }
 
   for name, setting in @settings {
     if not wanted.has(name) { wanted[name] = setting.values[0] }

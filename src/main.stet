@@ -18,6 +18,10 @@ import ./turns { Timing }
 claim never uses link.Link.change except [meter.Meter.change]
 claim never uses link.Link.measure except [meter.Meter.measure]
 
+// Only a script's own connection puts its requests in line, or takes them out.
+claim never uses bench.Bench.submit except [script.handle_connection]
+claim never uses bench.Bench.forget except [script.handle_connection]
+
 data Options is cli.Cli {
   scripts: net.Address,          // where the scripts connect
   instrument: net.Address,       // where the instrument dials in

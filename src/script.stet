@@ -2,8 +2,8 @@
 // change it.
 import shared_state
 import tasks
-import server/listener
-import ./bench { Answer, Shared, Ticket, answered }
+import server/listener { Connection }
+import ./bench { Answer, Bench, Shared, Ticket, answered }
 import ./catalog { Catalog }
 import ./setup { Setup, max_settings }
 
@@ -33,9 +33,80 @@ fn parse_command(line: [u8]) -> Command? {
   }
 }
 
-pub fn handle_connection(edit connection: listener.Connection) {
+// The value in the latest `set` that named this setting, unless a `reset` has come since.
+spec fn last_asked(commands: [CallOf<parse_command>], setting: Text) -> Text? {
+  latest = commands.last() else return none
+  match latest.result {
+    some(some(:reset)) => none
+    some(some(:set(changes))) if changes.has(setting) => changes.get(setting)
+    else => last_asked(commands[..commands.size - 1], setting)
+  }
+}
+
+spec fn is_as_asked(wanted: Setup) -> Bool {
+  every setting: Text {
+    if last_asked(parse_command.calls, setting) is some(value) { wanted.get(setting) == value }
+  }
+}
+
+spec fn is_a_default(setting: Text, value: Text) -> Bool {
+  any current_catalog returned some(met) {
+    met.settings.get(setting) is some(known) and known.values[0] == value
+  }
+}
+
+spec fn has_only_own_values(wanted: Setup) -> Bool {
+  every setting: Text {
+    if wanted.get(setting) is some(value) {
+      last_asked(parse_command.calls, setting) == value or is_a_default(setting, value)
+    }
+  }
+}
+
+spec fn was_changed(setting: Text) -> Bool {
+  any parse_command returned some(command) {
+    command is :reset or (command is :set(changes) and changes.has(setting))
+  }
+}
+
+spec fn has_stayed_put(wanted: Setup) -> Bool {
+  after Bench.submit(wanted: earlier) returned _ {
+    every setting: Text {
+      if earlier.has(setting) {
+        wanted.get(setting) == earlier.get(setting) or was_changed(setting)
+      }
+    }
+  }
+}
+
+pub fn handle_connection(edit connection: Connection) {
+  // A request has each value that this script last asked for.
+  claim before Bench.submit(wanted: requested) { is_as_asked(requested) }
+
+  // Its other values are defaults, so none comes from another script or from before a `reset`.
+  claim before Bench.submit(wanted: requested) { has_only_own_values(requested) }
+
+  // From one request to the next, a setting only changes by this script's own command.
+  claim before Bench.submit(wanted: requested) { has_stayed_put(requested) }
+
+  // Nothing is read after a line that can't be followed.
+  claim before Connection.read_line { parse_command never returned none }
+
+  // Each command gets one reply before the next is read, and a measurement's is its own answer.
+  claim before Connection.read_line { Connection.send.calls.size == parse_command.calls.size }
+  claim before Connection.send(_, bytes) {
+    if last parse_command returned some(:measure) {
+      last measure returned text and bytes == "{text}\n"
+    }
+  }
+
   var wanted = Setup(), last_ticket: Ticket? = none
   loop {
+    invariant is_as_asked(wanted)
+    invariant has_only_own_values(wanted)
+    invariant has_stayed_put(wanted)
+    invariant Connection.send.calls.size == parse_command.calls.size
+
     connection.mark_idle()
     line = connection.read_line(max_line_size)
     if line.trim().is_empty() { continue }
@@ -43,29 +114,62 @@ pub fn handle_connection(edit connection: listener.Connection) {
     // A line that can't be followed closes the connection. It may have been meant to change a
     // setting, and a measurement that was sent behind it would then be taken under the wrong one.
     command = parse_command(line) else return connection.send("error bad-command\n")
-    reply = match command {
-      :set(changes) => {
-        setup.update(edit wanted, changes)
-        if wanted.size > max_remembered { return connection.send("error too-many-settings\n") }
-        acknowledge(edit wanted)
-      }
-      :reset => {
-        wanted = Setup()
-        acknowledge(edit wanted)
-      }
-      :measure => {
-        connection.flush()  // The table may change during this wait, so the defaults come after it.
-        adopt_defaults(edit wanted)
-        measure(edit connection, wanted, edit last_ticket)
-      }
-      :show => {
-        adopt_defaults(edit wanted)
-        setup.format("setup", wanted)
-      }
-      :show_table => describe_table()
-    }
-
+    reply = carry_out(edit connection, command, edit wanted, edit last_ticket)
+      else return connection.send("error too-many-settings\n")
     connection.send("{reply}\n")
+  }
+}
+
+// The value that a command leaves a setting with, before any default is filled in.
+spec fn value_after(command: Command, wanted: Setup, setting: Text) -> Text? {
+  match command {
+    :reset => none
+    :set(changes) => changes.get(setting) else wanted.get(setting)
+    :show | :show_table | :measure => wanted.get(setting)
+  }
+}
+
+// Returns the reply, or none if the script has named too many settings.
+fn carry_out(
+  edit connection: Connection,
+  command: Command,
+  edit wanted: Setup,
+  edit last_ticket: Ticket?,
+) -> Text? {
+  claim if succeeds {
+    every setting: Text {
+      if value_after(command, old wanted, setting) is some(value) {
+        wanted.get(setting) == value
+      } else if wanted.get(setting) is some(value) {
+        is_a_default(setting, value)
+      }
+    }
+  }
+
+  claim if succeeds {
+    every Bench.submit(wanted: requested) returned _ { identical(requested, wanted) }
+  }
+
+  match command {
+    :set(changes) => {
+      setup.update(edit wanted, changes)
+      if wanted.size > max_remembered { return none }
+      acknowledge(edit wanted)
+    }
+    :reset => {
+      wanted = Setup()
+      acknowledge(edit wanted)
+    }
+    :measure => {
+      connection.flush()  // The table may change during this wait, so the defaults come after it.
+      adopt_defaults(edit wanted)
+      measure(edit connection, wanted, edit last_ticket)
+    }
+    :show => {
+      adopt_defaults(edit wanted)
+      setup.format("setup", wanted)
+    }
+    :show_table => describe_table()
   }
 }
 
@@ -100,7 +204,29 @@ fn leave_line(ticket: Ticket) {
   shared_state.change(Shared, (state, _) => state.forget(ticket))
 }
 
-fn measure(edit connection: listener.Connection, wanted: Setup, edit last_ticket: Ticket?) -> Text {
+spec fn is_own(ticket: Ticket) -> Bool { last Bench.submit returned own and own == ticket }
+
+fn measure(edit connection: Connection, wanted: Setup, edit last_ticket: Ticket?) -> Text {
+  claim before Bench.submit(wanted: requested, now: asked_at) {
+    identical(requested, wanted) and last Clock.monotonic returned time and time == asked_at
+  }
+
+  // A script looks at no ticket but its own, and clears it once it's answered.
+  claim before Bench.answer_for(_, ticket) { is_own(ticket) }
+  claim if succeeds {
+    not describe called or last Bench.forget(_, cleared) returned _ and is_own(cleared)
+  }
+
+  // It's told the answer that was found there.
+  claim before describe(answer) {
+    last Bench.answer_for returned some(found) and found == answer
+  }
+
+  claim if succeeds {
+    (last describe returned text and text == result)
+      or (Bench.submit failed _ and result.starts_with("error "))
+  }
+
   ticket = shared_state.change(
     Shared,
     (state, tx) => state.submit(edit tx, wanted, last_ticket, Clock.monotonic()),
@@ -126,6 +252,12 @@ fn find_answer(ticket: Ticket) -> Answer? {
 }
 
 fn describe(answer: Answer) -> Text {
+  claim if answer is :served(:measured(:reading(text))) {
+    result == "reading {text}"
+  } else {
+    result.starts_with("error ")
+  }
+
   match answer {
     :served(:measured(:reading(text))) => "reading {text}"
     :served(:measured(:failed(reason))) => "error failed {reason}".trim_end()
