@@ -22,6 +22,10 @@ claim never uses link.Link.measure except [meter.Meter.measure]
 claim never uses bench.Bench.submit except [script.handle_connection]
 claim never uses bench.Bench.forget except [script.handle_connection]
 
+// An answer comes from the turns, or says that the instrument was lost.
+claim never uses bench.Bench.answer except [turns.serve, bench.Bench.detach]
+claim never uses meter.Meter.measure_in except [turns.serve]
+
 data Options is cli.Cli {
   scripts: net.Address,          // where the scripts connect
   instrument: net.Address,       // where the instrument dials in

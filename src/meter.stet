@@ -87,6 +87,7 @@ fn Meter.change(edit self, edit link: Link, edit connection: Connection, step: C
 
 fn Meter.measure(self, edit link: Link, edit connection: Connection, wanted: Setup) -> Measurement {
   claim before Link.measure { @position == wanted }
+  claim if succeeds { last Link.measure returned reply and reply == result }
 
   if @position != wanted { panic("the route doesn't end at the setup that's wanted") }
   link.measure(edit connection)

@@ -1,8 +1,9 @@
 // Gives the requests their turns at the instrument.
 import cores
 import shared_state
+import tasks
 import server/listener { Connection, EndReason }
-import ./bench { Answer, Request, Shared, Ticket, request_added }
+import ./bench { Answer, Bench, Request, Shared, Ticket, request_added }
 import ./link { Broken, Link }
 import ./meter { Meter, Outcome }
 import ./route { Route }
@@ -28,6 +29,53 @@ pub fn serve(edit connection: Connection, edit meter: Meter, timing: Timing) {
   claim Link.new.calls.size <= 1
   claim never uses Connection.send except [Link.change, Link.measure, Link.ping]
 
+  // Once a request has waited for the limit, no later one is given a turn.
+  claim never uses Meter.measure_in except [take_turn]
+  claim before take_turn(request: served) {
+    last Bench.line returned requests
+      and last schedule.choose(now: now) returned _
+      and every waiting in requests {
+        if now - waiting.asked_at >= timing.max_wait { served.ticket <= waiting.ticket }
+      }
+  }
+
+  // That goes by the clock after every search, unless the turn is the oldest request's anyway.
+  claim before take_turn(request: served) {
+    (last Bench.line returned requests
+        and every waiting in requests { served.ticket <= waiting.ticket })
+      or after run_search returned _ { schedule.choose called }
+  }
+
+  claim before schedule.choose(now: now) {
+    last Clock.monotonic returned time
+      and time == now
+      and after run_search returned _ { Clock.monotonic called }
+  }
+
+  // The instrument is never left idle past anyone's limit.
+  claim before await_request(timeout: timeout) {
+    last Bench.line returned requests and every waiting in requests {
+      last Clock.monotonic returned now and now - waiting.asked_at + timeout <= timing.max_wait
+    }
+  }
+
+  // A turn is for a request in line, and its outcome goes to that ticket before the next turn.
+  claim before take_turn(request: served) {
+    last Bench.line returned requests and any waiting in requests { identical(waiting, served) }
+  }
+
+  claim before Bench.line {
+    after take_turn returned _ { Bench.answer called }
+  }
+
+  claim before Bench.answer(ticket: ticket, answer: given) {
+    if given is :served(outcome) {
+      last take_turn(request: served) returned taken
+        and served.ticket == ticket
+        and taken == outcome
+    }
+  }
+
   var link = Link(timing.reply_timeout), last_turn: LastTurn? = none
   while not listener.is_draining() {
     (line, newest) = shared_state.read(Shared, state => (state.line(), state.last_ticket))
@@ -50,7 +98,7 @@ pub fn serve(edit connection: Connection, edit meter: Meter, timing: Timing) {
     }
 
     request = line[plan.index]
-    outcome = take_turn(edit meter, edit link, edit connection, plan.route, request.wanted)
+    outcome = take_turn(edit meter, edit link, edit connection, plan.route, request)
     answer(request.ticket, :served(outcome))
     last_turn = LastTurn { ticket: request.ticket, ended_at: Clock.monotonic() }
   }
@@ -62,8 +110,14 @@ fn take_turn(
   edit link: Link,
   edit connection: Connection,
   first_route: Route,
-  wanted: Setup,
+  request: Request,
 ) -> Outcome {
+  // A measurement is the one that was just taken, in this request's setup.
+  claim if succeeds and result is :measured(taken) {
+    last Meter.measure(used) returned reply and reply == taken and used.position == request.wanted
+  }
+
+  wanted = request.wanted
   var steps = copy first_route.steps, avoid = List<Choice>()
   loop {
     outcome = meter.measure_in(edit link, edit connection, steps, wanted)
@@ -71,13 +125,13 @@ fn take_turn(
     avoid.push(step)
     if wanted[step.setting] == step.value or avoid.size == max_routes_per_turn { return outcome }
 
-    other = cores.compute(
+    other = run_search(
       () => route.plan(meter.catalog, meter.position, wanted, avoid)
     ) catch NoRoute(_) {
       return outcome
     }
 
-    steps = (other else fail EndReason.draining).steps
+    steps = other.steps
   }
 }
 
@@ -97,15 +151,24 @@ fn await_request(edit connection: Connection, newest: Ticket, timeout: Duration)
   }
 }
 
-// A search can be long, so it runs beside the scripts' tasks, and the clock is read after it.
+// A search can be long, so the clock is read after it.
 fn next_plan(meter: Meter, line: [Request], max_wait: Duration) -> Plan {
+  claim if succeeds {
+    last schedule.choose returned chosen and result.index == chosen
+  }
+
   contenders = schedule.contenders(line, Clock.monotonic(), max_wait)
-  favorite = cores.compute(() => schedule.closest(meter.catalog, meter.position, contenders))
-    else fail EndReason.draining
+  favorite = run_search(() => schedule.closest(meter.catalog, meter.position, contenders))
   index = schedule.choose(line, favorite, Clock.monotonic(), max_wait)
   if index == favorite.index { return favorite }
-  cores.compute(() => schedule.plan_for(meter.catalog, meter.position, line, index))
-    else fail EndReason.draining
+  found = run_search(() => schedule.plan_for(meter.catalog, meter.position, line, index))
+  Plan { index, route: found.route }
+}
+
+// The search runs beside the scripts' tasks, so that it doesn't hold them up.
+fn run_search<R: Copy + Owned, E: Copy>(find: pure fn() -> R fails E allowing tasks.Pauses) -> R
+    fails E | EndReason {
+  cores.compute(find) else fail EndReason.draining
 }
 
 fn answer(ticket: Ticket, reply: Answer) {
