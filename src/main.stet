@@ -18,6 +18,9 @@ import ./turns { Timing }
 claim never uses link.Link.change except [meter.Meter.change]
 claim never uses link.Link.measure except [meter.Meter.measure]
 
+// The record of its settings starts from what the instrument says as it dials in.
+claim never uses meter.Meter.new except [instrument.read_table]
+
 // Only a script's own connection puts its requests in line, or takes them out.
 claim never uses bench.Bench.submit except [script.handle_connection]
 claim never uses bench.Bench.forget except [script.handle_connection]

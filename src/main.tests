@@ -189,6 +189,26 @@ test "a rejected detour is replaced by another" with scenarios {
   })
 }
 
+test "another route starts from where the instrument got to" with scenarios {
+  with_relay(() => {
+    dial_in(
+      """
+        setting units 1 lux watts
+        setting x 1 a b
+        setting y 1 a b
+        setting gate 1 open left right
+        forbid x=a y=b gate=open
+        forbid x=b y=a gate=open
+        """,
+      "units=lux x=a y=a gate=open",
+    )
+    expect post("ann", "set units=watts x=b y=b\nmeasure\n") == "ok\n"
+    expect receive("meter") == "set 1 units=watts\n"
+    expect send("meter", "ok 1\n") == "set 2 gate=left\n"
+    expect send("meter", "rejected 2\n") == "set 3 gate=right\n"
+  })
+}
+
 test "a turn ends when it runs out of detours, or three have been rejected" with scenarios {
   (shut_values, tries) = each([("1", 1), ("1 2 3 4", 3)])
   with_relay(() => {
@@ -464,6 +484,22 @@ test "twelve scripts go closest first, or in order of arrival once they're overd
     }
 
     expect command == ""
+  })
+}
+
+test "only the script whose setup can't be reached is told so" with scenarios {
+  with_relay(() => {
+    dial_in(
+      "setting x 1 a b\nsetting y 1 a b\nsetting z 900 a b\nforbid x=a y=b\nforbid x=b y=a",
+      "x=a y=a z=a",
+    )
+    expect post("ann", "measure\n") == ""
+    expect post("bob", "set z=b\nmeasure\n") == "ok\n"
+    expect post("cy", "set x=b y=b\nmeasure\n") == "ok\n"
+    expect receive("meter") == "measure 1\n"
+    expect send("meter", "reading 1 5\n") == "set 2 z=b\n"
+    expect receive("bob") == ""
+    expect receive("cy") == "error unreachable\n"
   })
 }
 

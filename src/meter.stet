@@ -11,6 +11,11 @@ pub type Meter {
 }
   claim @catalog.is_safe(@position)
 
+  // Nothing but an accepted change ever alters the record.
+  claim every method {
+    identical(@position, old @position) or Link.change returned :accepted
+  }
+
 pub fn Meter.new(take catalog: Frozen<Catalog>, take position: Setup) -> Meter {
   proved require catalog.is_safe(position)
 
