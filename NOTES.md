@@ -22,6 +22,7 @@
 - A setup's closeness is the time that its route takes by the table, detours included. On a tie the
   older request goes first. Only the eight that look closest without detours are compared.
 - A closer setup doesn't go first if its changes would run up to the limit of someone that it passes.
+- A wait is counted from when the relay takes up the `measure`, after that script's earlier replies.
 - A turn is one measurement, and is never interrupted.
 - The pause after a reading is no longer than the changes that it might save, and ends as soon as
   that script asks again.

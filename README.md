@@ -88,22 +88,47 @@ has to hang up, come to rest and dial in again. demo/meter.py is a small example
 ## What's proved, checked and tested
 
 **Proved**
-- The relay's record of the instrument's settings takes on a change exactly when the reply to it was
-  read as `ok`. Reading replies is only tested.
-- Once a change on a route is rejected, that route ends with no measurement.
-- A `set` changes just the settings that it names, and filling in defaults overwrites none.
-- The rule that picks a turn never passes over a request that has waited for the limit, and a pause
-  never runs past anyone's limit. Giving it the line in order, and following it, are only tested.
 
-**Checked on every call,** by checks that are proved to come before the command is sent. If one
-failed, the relay would hang up on the instrument.
-- No change leads from the recorded settings to a forbidden combination.
+*Your setup*
+- A request holds each value that its script last `set`, unless a `reset` came since. Its other values
+  are defaults, from a table that the script has met. From one request to the next, a value only
+  changes by that script's own command. Reading the commands from the connection is only tested.
+- A request never changes while it's in line.
+
+*Your answer*
+- A request gets at most one answer, and a turn's outcome is kept for that turn's request alone.
+- A script only looks at its own answer, and each command gets one reply before the next is read.
+- A reading is the text of the instrument's reply, by number, to the `measure` of that turn.
+- When the relay gives up on the instrument, every request in line is answered. That it does give up,
+  that a turn ever comes, and that a waiting script is woken, are only tested.
+
+*The instrument*
+- The line that's sent for a change names the change that was checked, and nothing else. No two
+  commands on a connection have the same number.
+- Only `ok` with that command's number accepts a change. The relay's record of the settings takes on a
+  change exactly when it's accepted. Reading the table and the `ready` line is only tested.
+- Once a change on a route is rejected, that route ends with no measurement.
+
+*Your wait*
+- Each turn is picked from the whole line, in order of arrival. If a request has waited for the limit
+  by then, no later one gets the turn. The time that the search for a route took counts too.
+- A pause is never set to run past the limit of anyone in line.
+
+These proofs take Stet's sockets, clock and shared state on trust, and the instrument at its word.
+
+**Checked on every call,** by checks that are proved to come before the command is sent
+- No change leads from the recorded settings to a forbidden combination, or to a value that isn't in
+  the table.
 - A measurement is only taken when the recorded settings are exactly those of the request.
 
+If one fails, the relay hangs up on the instrument. That's only tested, by giving it bad routes.
+
 **Only tested**
-- Routes are found when they exist, and are the quickest, by comparison with a plain search on
-  thousands of small tables. Where there are too many orders to compare, any safe route is taken.
-- Each request carries its own script's setup, and each answer reaches that script. That's tried with
-  several scripts at once, and an instrument that rejects changes and hangs up partway.
-- Reading the table and the commands, finding the closest setup, timeouts and shutdown.
+- Routes are found when they exist, and are the quickest, even around a rejected detour. They're
+  compared with a plain search on thousands of small tables. Where there are too many orders to
+  compare, any safe route is taken.
+- The closest setup goes first, even in a long line, and `unreachable` goes to the script it's about.
+- Several scripts at once, with an instrument that rejects changes and hangs up partway.
+- An instrument that comes back with a table that drops, adds or forbids something.
+- That the options take effect, and timeouts and shutdown.
 - 300 scripts on the largest table, through the built program.
