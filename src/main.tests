@@ -64,6 +64,17 @@ test "a setting that a script never named stays put when the defaults change" wi
   })
 }
 
+test "a script that has only read the table keeps the defaults that it read" with scenarios {
+  with_relay(() => {
+    dial_in("setting units 0 lux watts", "units=lux")
+    expect send("ann", "table\n") == "table 1\nsetting units 0 lux watts\n"
+    hang_up()
+    dial_in("setting units 0 watts lux", "units=lux")
+    expect post("ann", "measure\n") == ""
+    expect receive("meter") == "measure 1\n"
+  })
+}
+
 // ## Dialing in
 
 test "scripts can read the table while the instrument is connected" with scenarios {
