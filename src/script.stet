@@ -63,6 +63,14 @@ spec fn has_only_own_values(wanted: Setup) -> Bool {
   }
 }
 
+spec fn has_every_setting_met(wanted: Setup) -> Bool {
+  every current_catalog returned found {
+    if found is some(met) {
+      every name, _ in met.settings { wanted.has(name) }
+    }
+  }
+}
+
 spec fn was_changed(setting: Text) -> Bool {
   any parse_command returned some(command) {
     command is :reset or (command is :set(changes) and changes.has(setting))
@@ -145,6 +153,9 @@ fn carry_out(
       }
     }
   }
+
+  // A command that meets a table settles each of its settings, so no later table's default can.
+  claim if succeeds { has_every_setting_met(wanted) }
 
   claim if succeeds {
     every Bench.submit(wanted: requested) returned _ { identical(requested, wanted) }
