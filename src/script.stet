@@ -173,33 +173,34 @@ fn carry_out(
     }
     :measure => {
       connection.flush()  // The table may change during this wait, so the defaults come after it.
-      adopt_defaults(edit wanted)
+      _ = meet_table(edit wanted)
       measure(edit connection, wanted, edit last_ticket)
     }
     :show => {
-      adopt_defaults(edit wanted)
+      _ = meet_table(edit wanted)
       setup.format("setup", wanted)
     }
-    :show_table => describe_table()
+    :show_table => describe_table(edit wanted)
   }
 }
 
 fn current_catalog() -> Frozen<Catalog>? { shared_state.read(Shared, state => state.catalog) }
 
-// The defaults are copied into the script's setup, so that they stay put even if the instrument
-// comes back with different ones.
-fn adopt_defaults(edit wanted: Setup) {
-  if current_catalog() is some(current) { current.fill_defaults(edit wanted) }
+// Returns the table, if there's an instrument. Its defaults are copied into the script's setup, so
+// that they stay put even if the instrument comes back with different ones.
+fn meet_table(edit wanted: Setup) -> Frozen<Catalog>? {
+  current = try current_catalog()
+  current.fill_defaults(edit wanted)
+  current
 }
 
 fn acknowledge(edit wanted: Setup) -> Text {
-  adopt_defaults(edit wanted)
-  current = current_catalog() else return "warning no-instrument"
+  current = meet_table(edit wanted) else return "warning no-instrument"
   if current.problem(wanted) is some(problem) { "warning {problem.describe()}" } else { "ok" }
 }
 
-fn describe_table() -> Text {
-  lines = (current_catalog() else return "error no-instrument").lines()
+fn describe_table(edit wanted: Setup) -> Text {
+  lines = (meet_table(edit wanted) else return "error no-instrument").lines()
   var text = "table {lines.size}"
   for line in lines { text.add("\n{line}") }
 
