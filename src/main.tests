@@ -129,6 +129,26 @@ test "an idle instrument keeps its place only while it answers pings" with scena
   })
 }
 
+// x and y can't change, since either step would be forbidden.
+const stuck_table =
+  "setting x 1 a b\nsetting y 1 a b\nsetting lamp 60000 off on\nforbid x=a y=b\nforbid x=b y=a"
+
+test "a dead instrument loses its place while a script asks for what can't be reached"
+    with scenarios {
+  with_relay(() => {
+    dial_in(stuck_table, "x=a y=a lamp=off")
+    expect send("ann", "set x=b y=b\n") == "ok\n"
+    for _ in 0..5 {
+      _ = send("ann", "measure\n")
+      wait(10s)
+    }
+
+    expect receive("meter") == "ping 1\nerror no-reply\n"
+    hang_up()
+    dial_in(stuck_table, "x=b y=b lamp=off")
+  })
+}
+
 // ## Measuring
 
 test "each script's settings are restored in a safe order before its measurement" with scenarios {
