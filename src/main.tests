@@ -149,6 +149,34 @@ test "a dead instrument loses its place while a script asks for what can't be re
   })
 }
 
+// The requests get a turn, are found unreachable or are refused, and a long linger puts some off.
+test "whatever the scripts do, the instrument gets a command every 15 s" with scenarios {
+  var rng = random.new(u64(each(0..8)))
+  with_options("--linger {each("100ms", "1m")} --max-wait 1m", () => {
+    dial_in(stuck_table, "x=a y=a lamp=off")
+    _ = tasks.cancel_when(() => {
+      for _ in 0..12 {
+        wanted = rng.choice(["x=b y=b", "x=b y=b", "x=b", "lamp=on", "lamp=off"]) else panic("none")
+        _ = post("script-{rng.below(3)}", "reset\nset {wanted}\nmeasure\n")
+        wait(1s * rng.below(14))
+      }
+    }, answer_steadily)
+  })
+}
+
+fn answer_steadily() {
+  var reply = ""
+  loop {
+    line = exchange("meter", reply, 15.5s)
+    if tasks.is_canceled() { return }
+    reply = match line.words().list() {
+      ["measure", number] => "reading {number} 5\n"
+      ["set" | "ping", number, ..] => "ok {number}\n"
+      else => panic("no command came")
+    }
+  }
+}
+
 // ## Measuring
 
 test "each script's settings are restored in a safe order before its measurement" with scenarios {
