@@ -37,6 +37,6 @@
   line may still cost a turn.
 - An instrument is refused if another is connected, if it dials in with a forbidden combination, or
   if a `forbid` line names something that no earlier line declared. A change may take up to a day.
-- An idle instrument is pinged every 15 s. Its replies can be up to 16 KiB, with no control
-  characters but tabs.
+- An instrument that has had no command for 15 s is pinged. Its replies can be up to 16 KiB, with no
+  control characters but tabs.
 - At SIGTERM, the turn in progress has about three seconds to finish.

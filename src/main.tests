@@ -154,22 +154,24 @@ test "whatever the scripts do, the instrument gets a command every 15 s" with sc
   var rng = random.new(u64(each(0..8)))
   with_options("--linger {each("100ms", "1m")} --max-wait 1m", () => {
     dial_in(stuck_table, "x=a y=a lamp=off")
-    _ = tasks.cancel_when(() => {
-      for _ in 0..12 {
-        wanted = rng.choice(["x=b y=b", "x=b y=b", "x=b", "lamp=on", "lamp=off"]) else panic("none")
-        _ = post("script-{rng.below(3)}", "reset\nset {wanted}\nmeasure\n")
-        wait(1s * rng.below(14))
-      }
-    }, answer_steadily)
+    _ = tasks.all(
+      () => {
+        for _ in 0..12 {
+          wanted =
+            rng.choice(["x=b y=b", "x=b y=b", "x=b", "lamp=on", "lamp=off"]) else panic("none")
+          _ = post("script-{rng.below(3)}", "reset\nset {wanted}\nmeasure\n")
+          wait(1s * rng.below(14))
+        }
+      },
+      () => answer_steadily(40),
+    )
   })
 }
 
-fn answer_steadily() {
+fn answer_steadily(command_count: Int) {
   var reply = ""
-  loop {
-    line = exchange("meter", reply, 15.5s)
-    if tasks.is_canceled() { return }
-    reply = match line.words().list() {
+  for _ in 0..command_count {
+    reply = match exchange("meter", reply, 15.5s).words().list() {
       ["measure", number] => "reading {number} 5\n"
       ["set" | "ping", number, ..] => "ok {number}\n"
       else => panic("no command came")

@@ -77,10 +77,18 @@ pub fn serve(edit connection: Connection, edit meter: Meter, timing: Timing) {
   }
 
   var link = Link(timing.reply_timeout), last_turn: LastTurn? = none
+  var ping_at = Clock.monotonic() + ping_interval
   while not listener.is_draining() {
+    until_ping = ping_at - Clock.monotonic()
+    if until_ping <= 0s {
+      link.ping(edit connection)
+      ping_at = Clock.monotonic() + ping_interval
+      continue
+    }
+
     (line, newest) = shared_state.read(Shared, state => (state.line(), state.last_ticket))
     if line.is_empty() {
-      if not await_request(edit connection, newest, ping_interval) { link.ping(edit connection) }
+      await_request(edit connection, newest, until_ping)
       continue
     }
 
@@ -93,7 +101,7 @@ pub fn serve(edit connection: Connection, edit meter: Meter, timing: Timing) {
       last => schedule.pause(line, plan, last, Clock.monotonic(), timing.linger, timing.max_wait)
     ) else 0s
     if pause > 0s {
-      _ = await_request(edit connection, newest, pause)
+      await_request(edit connection, newest, min(pause, until_ping))
       continue
     }
 
@@ -101,6 +109,7 @@ pub fn serve(edit connection: Connection, edit meter: Meter, timing: Timing) {
     outcome = take_turn(edit meter, edit link, edit connection, plan.route, request)
     answer(request.ticket, :served(outcome))
     last_turn = LastTurn { ticket: request.ticket, ended_at: Clock.monotonic() }
+    ping_at = Clock.monotonic() + ping_interval
   }
 }
 
@@ -135,8 +144,8 @@ fn take_turn(
   }
 }
 
-// Waits for a request that's later than `newest`. Returns false if none comes in time.
-fn await_request(edit connection: Connection, newest: Ticket, timeout: Duration) -> Bool {
+// Waits for a request that's later than `newest`, for up to `timeout`.
+fn await_request(edit connection: Connection, newest: Ticket, timeout: Duration) {
   connection.mark_idle()
   event = connection.wait_for_input_or(
     request_added,
@@ -144,11 +153,7 @@ fn await_request(edit connection: Connection, newest: Ticket, timeout: Duration)
     () => shared_state.read(Shared, state => state.last_ticket > newest),
   )
 
-  match event {
-    :condition_met => true
-    :timed_out => false
-    :input => fail Broken.bad_reply  // The instrument only speaks when it's spoken to.
-  }
+  if event is :input { fail Broken.bad_reply }  // The instrument only speaks when it's spoken to.
 }
 
 // A search can be long, so the clock is read after it.
