@@ -331,6 +331,16 @@ test "a repeated ok doesn't confirm the next change" with scenarios {
   })
 }
 
+test "an ok that came before its command doesn't confirm it" with scenarios {
+  with_relay(() => {
+    dial_in(position: "range=high filter=clear shutter=open units=lux")
+    expect post("ann", "set range=low filter=dark shutter=open\nmeasure\n") == "ok\n"
+    expect receive("meter") == "set 1 filter=dark\n"
+    expect_goodbye("meter", "ok 1\nok 2\n", "error bad-reply\n")
+    expect receive("ann") == "error instrument-lost\n"
+  })
+}
+
 test "a change gets its own time and the reply timeout, however the reply trickles" with scenarios {
   with_relay(() => {
     dial_in("setting lamp 60000 off on", "lamp=off")
