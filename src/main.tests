@@ -341,6 +341,34 @@ test "an ok that came before its command doesn't confirm it" with scenarios {
   })
 }
 
+// The stray text comes along with one of the replies: to a ping, to a change, or to a measurement
+// with another turn behind it.
+test "once the instrument has spoken out of turn, it's sent no further command" with scenarios {
+  talk = [
+    ("ping 1\n", "ok 1\n"),
+    ("set 2 range=low\n", "ok 2\n"),
+    ("set 3 units=watts\n", "ok 3\n"),
+    ("measure 4\n", "reading 4 5\n"),
+    ("measure 5\n", "reading 5 5\n"),
+  ]
+  at = each(0..4)
+  stray = each(talk[at].1, talk[at + 1].1, "rejected {at + 1}\n", "knob turned\n", "o")
+  with_relay(() => {
+    dial_in()
+    var command = exchange("meter", "", 16s)
+    expect post("ann", "set range=low units=watts\nmeasure\n") == "ok\n"
+    expect post("bob", "set range=low units=watts\nmeasure\n") == "ok\n"
+    for (expected, reply) in talk[..at] {
+      expect command == expected
+      command = send("meter", reply)
+    }
+
+    expect command == talk[at].0
+    expect_goodbye("meter", "{talk[at].1}{stray}", "error bad-reply\n")
+    expect receive("bob") == "error instrument-lost\n"
+  })
+}
+
 test "a change gets its own time and the reply timeout, however the reply trickles" with scenarios {
   with_relay(() => {
     dial_in("setting lamp 60000 off on", "lamp=off")
