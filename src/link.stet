@@ -5,6 +5,7 @@ import server/listener { Connection }
 import ./setup { Choice, is_plain }
 
 const max_reply_size = 16 << 10
+const nothing = tasks.Notify.new()  // Nobody wakes this.
 
 // After this, there's no knowing what state the instrument is in, so it has to dial in again.
 pub type Broken = no_reply | bad_reply
@@ -91,6 +92,12 @@ pub fn Link.ping(edit self, edit connection: Connection) {
   if reply != (Reply { word: "ok", text: "" }) { fail Broken.bad_reply }
 }
 
+// The instrument only speaks when it's spoken to. This doesn't wait, and fails if it has hung up
+// or has sent anything since its last reply.
+fn check_silence(edit connection: Connection) {
+  if connection.wait_for_input_or(nothing, 0s, () => false) is :input { fail Broken.bad_reply }
+}
+
 data Reply { word: Text, text: Text }
 
 // The instrument gets the reply timeout on top of the time that the command is `expected` to take.
@@ -102,6 +109,7 @@ fn Link.exchange(
   expected: Duration,
 ) -> Reply {
   @last_number += 1
+  check_silence(edit connection)  // Or what it sent would be read as the reply.
   connection.send("{word} {@last_number}{rest}\n")
   connection.flush()
   line = tasks.limit_waits(

@@ -326,7 +326,8 @@ test "a repeated ok doesn't confirm the next change" with scenarios {
     dial_in()
     expect post("ann", "set range=low filter=dark\nmeasure\n") == "ok\n"
     expect receive("meter") == "set 1 range=low\n"
-    expect_goodbye("meter", "ok 1\nok 1\n", "set 2 filter=dark\nerror bad-reply\n")
+    expect send("meter", "ok 1\n") == "set 2 filter=dark\n"
+    expect_goodbye("meter", "ok 1\n", "error bad-reply\n")
     expect receive("ann") == "error instrument-lost\n"
   })
 }
