@@ -1,0 +1,66 @@
+// Runs the built relay on a table whose routes are slow to find, since in a simulation a search
+// takes no time.
+import tasks
+import ./relay { Peer }
+
+const group_count = 3
+const tied_count = 17
+
+// In each group, x and y only change while the gate is shut, and a rule ties so many other settings
+// to them that there are too many orders to compare. Last come p and q, which can't change at all.
+fn slow_table() -> Text {
+  var lines = "", ready = "ready p=a q=a"
+  for g in 0..group_count {
+    lines.add("setting gate{g} 1000 open shut\n")
+    ready.add(" gate{g}=open")
+    for name in changing_in(g) {
+      lines.add("setting {name} 1 a b\n")
+      ready.add(" {name}=a")
+    }
+
+    lines.add("forbid x{g}=a y{g}=b gate{g}=open\nforbid x{g}=b y{g}=a gate{g}=open\n")
+    lines.add("forbid gate{g}=open x{g}=a {at_b(changing_in(g)[1..])}\n")
+  }
+
+  "{lines}setting p 1 a b\nsetting q 1 a b\nforbid p=a q=b\nforbid p=b q=a\n{ready}"
+}
+
+fn changing_in(group: Int) -> List<Text> {
+  ["x{group}", "y{group}"] + List.filled_by(tied_count, i => "s{group}.{i}")
+}
+
+fn at_b(names: [Text]) -> Text { names.map(name => "{name}=b").join(" ") }
+
+fn far_setup() -> Text {
+  List.filled_by(group_count, g => at_b(changing_in(g))).join(" ")
+}
+
+fn dial_in() -> Peer? {
+  var instrument = relay.connect_instrument()
+  if instrument.exchange(slow_table()) == "ok" { instrument } else { none }
+}
+
+// Returns once the relay has taken up the first measurement.
+fn ask(setup: Str, measurements: Size = 1) -> Peer {
+  var script = relay.connect_script()
+  if script.exchange("set {setup}{"\nmeasure".repeat(measurements)}") != "ok" {
+    panic("the setup wasn't taken")
+  }
+
+  script
+}
+
+// The line is never empty, and yet nothing is sent to the instrument. A ping would come after 15 s.
+fn hang_up_during_searches() {
+  var instrument = dial_in()
+  _scripts = List.filled_by(3, _ => ask("{far_setup()} p=b q=b", 100))
+  _ = instrument.take()
+  for _ in 0..10 {
+    _ = tasks.sleep(1s)
+    if dial_in() is not none { return }
+  }
+
+  panic("an instrument that hung up kept its place")
+}
+
+fn main() { relay.with_relay(10s, hang_up_during_searches) }
