@@ -29,6 +29,11 @@ pub fn serve(edit connection: Connection, edit meter: Meter, timing: Timing) {
   claim Link.new.calls.size <= 1
   claim never uses Connection.send except [Link.change, Link.measure, Link.ping]
 
+  // However busy the line is, each look at it is followed by a look at the connection.
+  claim before Bench.line {
+    after Bench.line returned _ { Connection.wait_for_input_or called }
+  }
+
   // Once a request has waited for the limit, no later one is given a turn.
   claim never uses Meter.measure_in except [take_turn]
   claim before take_turn(request: served) {
