@@ -94,7 +94,7 @@ pub fn Link.ping(edit self, edit connection: Connection) {
 
 // The instrument only speaks when it's spoken to. This doesn't wait, and fails if it has hung up
 // or has sent anything since its last reply.
-fn check_silence(edit connection: Connection) {
+pub fn check_silence(edit connection: Connection) {
   if connection.wait_for_input_or(nothing, 0s, () => false) is :input { fail Broken.bad_reply }
 }
 

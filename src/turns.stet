@@ -4,7 +4,7 @@ import shared_state
 import tasks
 import server/listener { Connection, EndReason }
 import ./bench { Answer, Bench, Request, Shared, Ticket, request_added }
-import ./link { Broken, Link }
+import ./link { Broken, Link, check_silence }
 import ./meter { Meter, Outcome }
 import ./route { Route }
 import ./schedule { LastTurn, Plan, Unroutable }
@@ -98,6 +98,7 @@ pub fn serve(edit connection: Connection, edit meter: Meter, timing: Timing) {
     }
 
     plan = next_plan(meter, line, timing.max_wait) catch Unroutable { index, why } {
+      check_silence(edit connection)
       answer(line[index].ticket, :no_route(why))
       continue
     }
