@@ -63,4 +63,20 @@ fn hang_up_during_searches() {
   panic("an instrument that hung up kept its place")
 }
 
-fn main() { relay.with_relay(10s, hang_up_during_searches) }
+// Comparing these routes takes many times the limit. The last one doesn't exist, so its script's
+// answer shows whether the comparison got that far before the oldest request had its turn.
+fn reach_limit_during_searches() {
+  var instrument = dial_in() else panic("the table wasn't taken")
+  _first = ask("p=a")
+  if instrument.receive() != "measure 1" { panic("the first script had no turn") }
+  _others = List.filled_by(7, _ => ask(far_setup()))
+  var last = ask("{far_setup()} p=b q=b")
+  if not instrument.exchange("reading 1 5").starts_with("set 2 ") { panic("nobody had a turn") }
+  instrument.send("goodbye")
+  if last.receive() != "error instrument-lost" { panic("an overdue request waited for searches") }
+}
+
+fn main() {
+  relay.with_relay(10s, hang_up_during_searches)
+  relay.with_relay(250ms, reach_limit_during_searches)
+}
