@@ -168,12 +168,26 @@ fn next_plan(meter: Meter, line: [Request], max_wait: Duration) -> Plan {
     last schedule.choose returned chosen and result.index == chosen
   }
 
+  // Routes are never compared past anyone's limit.
+  claim never uses schedule.closest except [find_closest]
+  claim before find_closest(time_limit: time_limit) {
+    last Clock.monotonic returned now
+      and every waiting in line { now - waiting.asked_at + time_limit <= max_wait }
+  }
+
   contenders = schedule.contenders(line, Clock.monotonic(), max_wait)
-  favorite = run_search(() => schedule.closest(meter.catalog, meter.position, contenders))
+  favorite = find_closest(meter, contenders, forever)
   index = schedule.choose(line, favorite, Clock.monotonic(), max_wait)
   if index == favorite.index { return favorite }
   found = run_search(() => schedule.plan_for(meter.catalog, meter.position, line, index))
   Plan { index, route: found.route }
+}
+
+fn find_closest(meter: Meter, line: [Request], time_limit: Duration) -> Plan {
+  tasks.limit_waits(
+    time_limit,
+    () => run_search(() => schedule.closest(meter.catalog, meter.position, line)),
+  )
 }
 
 // The search runs beside the scripts' tasks, so that it doesn't hold them up.
