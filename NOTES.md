@@ -21,6 +21,7 @@
 ## Other rules
 - A setup's closeness is the time that its route takes by the table, detours included. On a tie the
   older request goes first. Only the eight that look closest without detours are compared.
+- Routes are only compared until someone reaches the limit. Then the oldest request goes.
 - A closer setup doesn't go first if its changes would run up to the limit of someone that it passes.
 - A wait is counted from when the relay takes up the `measure`, after that script's earlier replies.
 - A turn is one measurement, and is never interrupted.

@@ -26,12 +26,16 @@ pub fn plan_for(rules: Catalog, position: Setup, line: [Request], index: Int) ->
   Plan { index, route: found }
 }
 
-// Returns the part of the line that's worth searching routes for. Once the oldest request is
-// overdue, no time is spent on any other, not even to refuse it.
-pub fn contenders(line: [Request], now: MonotonicTime, max_wait: Duration) -> [Request] {
-  require line.size > 0
+// Returns how long it is until someone has waited for `max_wait`, or 0s if someone already has.
+pub fn time_left(line: [Request], now: MonotonicTime, max_wait: Duration) -> Duration {
+  claim if result > 0s {
+    every request in line { now - request.asked_at + result <= max_wait }
+  }
 
-  if now - line[0].asked_at >= max_wait { line[..1] } else { line }
+  var time = max_wait
+  for request in line { time = min(time, max_wait - (now - request.asked_at)) }
+
+  max(time, 0s)
 }
 
 // Returns the plan that takes the least time, and on a tie the oldest request's.
@@ -87,8 +91,6 @@ pub fn pause(
   }
 
   if line.any(request => request.follows == last.ticket) { return 0s }
-  var time = min(linger, plan.route.time) - (now - last.ended_at)
-  for request in line { time = min(time, max_wait - (now - request.asked_at)) }
-
-  max(time, 0s)
+  time = min(linger, plan.route.time) - (now - last.ended_at)
+  max(min(time, time_left(line, now, max_wait)), 0s)
 }

@@ -171,26 +171,34 @@ fn next_plan(meter: Meter, line: [Request], max_wait: Duration) -> Plan {
   // Routes are never compared past anyone's limit.
   claim never uses schedule.closest except [find_closest]
   claim before find_closest(time_limit: time_limit) {
-    last Clock.monotonic returned now
-      and every waiting in line { now - waiting.asked_at + time_limit <= max_wait }
+    if time_limit > 0s {
+      last Clock.monotonic returned now
+        and every waiting in line { now - waiting.asked_at + time_limit <= max_wait }
+    }
   }
 
-  contenders = schedule.contenders(line, Clock.monotonic(), max_wait)
-  favorite = find_closest(meter, contenders, forever)
+  favorite = find_closest(meter, line, schedule.time_left(line, Clock.monotonic(), max_wait))
+    else run_search(() => schedule.plan_for(meter.catalog, meter.position, line, 0))
   index = schedule.choose(line, favorite, Clock.monotonic(), max_wait)
   if index == favorite.index { return favorite }
   found = run_search(() => schedule.plan_for(meter.catalog, meter.position, line, index))
   Plan { index, route: found.route }
 }
 
-fn find_closest(meter: Meter, line: [Request], time_limit: Duration) -> Plan {
+// Returns none if the time runs out. So once a request is overdue, no time is spent on any but the
+// oldest, not even to refuse it.
+fn find_closest(meter: Meter, line: [Request], time_limit: Duration) -> Plan? {
+  if time_limit <= 0s { return none }
   tasks.limit_waits(
     time_limit,
     () => run_search(() => schedule.closest(meter.catalog, meter.position, line)),
-  )
+  ) catch EndReason.draining {
+    return none
+  }
 }
 
-// The search runs beside the scripts' tasks, so that it doesn't hold them up.
+// The search runs beside the scripts' tasks, so that it doesn't hold them up. It fails with
+// `:draining` if it's cut short.
 fn run_search<R: Copy + Owned, E: Copy>(find: pure fn() -> R fails E allowing tasks.Pauses) -> R
     fails E | EndReason {
   cores.compute(find) else fail EndReason.draining
