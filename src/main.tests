@@ -782,6 +782,18 @@ test "at a shutdown, the turn in progress finishes and the rest are told" with s
   })
 }
 
+test "at a shutdown, scripts are told even if the turn in progress can't finish" with scenarios {
+  with_relay(() => {
+    dial_in("setting lamp 60000 off on", "lamp=off")
+    expect post("ann", "set lamp=on\nmeasure\n") == "ok\n"
+    expect post("bob", "measure\n") == ""
+    expect receive("meter") == "set 1 lamp=on\n"
+    send_sigterm()
+    expect receive("ann") == "error instrument-lost\n"
+    expect receive("bob") == "error instrument-lost\n"
+  })
+}
+
 test "a shutdown doesn't wait for an idle script or instrument" with scenarios {
   with_relay(() => {
     dial_in()
