@@ -794,6 +794,34 @@ test "at a shutdown, scripts are told even if the turn in progress can't finish"
   })
 }
 
+// The signal comes during a ping, a change or a measurement, and the instrument keeps up its pace.
+test "at a shutdown, each measurement gets one answer, whatever the instrument is doing"
+    with scenarios {
+  replies = ["ok 1\n", "ok 2\n", "ok 3\n", "reading 4 5\n"]
+  done = each(0..4)
+  pace = each(500ms, 1300ms, 2800ms, 3200ms, 10s)
+  with_relay(() => {
+    dial_in()
+    expect exchange("meter", "", 16s) == "ping 1\n"
+    expect post("ann", "set range=low units=watts\nmeasure\n") == "ok\n"
+    expect post("bob", "set filter=dark\nmeasure\nmeasure\n") == "ok\n"
+    for reply in replies[..done] { _ = send("meter", reply) }
+
+    since = checkpoint()
+    _ = tasks.all(send_sigterm, () => {
+      for reply in replies[done..] {
+        wait(pace)
+        if write_bytes("meter", reply, 1ms).is_closed() { break }
+      }
+    })
+
+    is_finished = done > 0 and pace * (4 - done) < 3s
+    expect receive("ann") == if is_finished { "reading 5\n" } else { "error instrument-lost\n" }
+    expect receive("bob") == "error instrument-lost\nerror no-instrument\n"
+    expect since.exit_codes() == [0]
+  })
+}
+
 test "a shutdown doesn't wait for an idle script or instrument" with scenarios {
   with_relay(() => {
     dial_in()
