@@ -40,4 +40,5 @@
   if a `forbid` line names something that no earlier line declared. A change may take up to a day.
 - An instrument that has had no command for 15 s is pinged. Its replies can be up to 16 KiB, with no
   control characters but tabs.
-- At SIGTERM, the turn in progress has about three seconds to finish.
+- At SIGTERM, the turn in progress has three seconds to finish. Then everyone in line is told
+  `error instrument-lost`.

@@ -1,4 +1,5 @@
 // Serves the instrument's connection, from the table that it dials in with until it's lost.
+import net { Signal }
 import shared_state
 import tasks
 import server/listener
@@ -11,10 +12,14 @@ import ./turns
 
 const max_table_size = 256 << 10
 
+// At a shutdown, the turn in progress has this long to finish. The listeners allow longer, so that
+// the scripts in line can still be told.
+const last_turn_time = 3s
+
 pub const options: listener.Options = listener.Options {
   max_connections: 8,  // Only one is the instrument. The others are read, and told why they're not.
   memory_per_connection: 8 << 20,
-  shutdown_timeout: 4s,
+  shutdown_timeout: 5s,
   limits: tasks.Limits { cpu: :per_slice(10s), memory: 256 << 20 },
 }
 
@@ -27,7 +32,13 @@ fn detach() {
 }
 
 pub fn handle_connection(edit connection: listener.Connection, timing: turns.Timing) {
-  with_meter(edit connection, (peer, meter) => turns.serve(edit peer, edit meter, timing))
+  with_meter(edit connection, (peer, meter) => {
+    tasks.cancel_when(() => turns.serve(edit peer, edit meter, timing), await_shutdown)
+  })
+}
+
+fn await_shutdown() {
+  if Signal.wait_for_term() is :stop { _ = tasks.sleep(last_turn_time) }
 }
 
 // Reads the table, and holds the instrument's place for as long as `serve` runs.

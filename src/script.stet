@@ -15,7 +15,7 @@ pub const options: listener.Options = listener.Options {
   idle_timeout: forever,
   read_timeout: 60s,
   memory_per_connection: 64 << 10,
-  shutdown_timeout: 4s,
+  shutdown_timeout: 5s,
   limits: tasks.Limits { cpu: :per_slice(10s), memory: 8 << 20 },
 }
 
