@@ -75,6 +75,21 @@ test "a setting may have thousands of values" {
   expect steps_between(lines, "", "nm=1 lamp=b") == "nm=2 lamp=b nm=1 in 19"
 }
 
+// Each filter passes one band of wavelengths, which overlaps the next. So every wavelength is in
+// some rule, and the filter can only change in an overlap.
+test "a route is found across the bands of a monochromator" {
+  var lines = "setting nm 50 {List.filled_by(901, i => "{200 + i}").join(" ")}"
+  lines.add("\nsetting filter 500 0 1 2 3")
+  for filter, (low, high) in [(200, 400), (390, 700), (690, 900), (890, 1100)] {
+    for nm in 200..=1100 {
+      if nm < low or nm > high { lines.add("\nforbid nm={nm} filter={filter}") }
+    }
+  }
+
+  expect steps_between(lines, "", "nm=1100 filter=3")
+    == "nm=390 filter=1 nm=690 filter=2 nm=890 filter=3 nm=1100 in 1700"
+}
+
 // ## Against a plain model
 
 // A table in numbers. A position is one value for each setting, and -1 in a rule matches any.
