@@ -236,3 +236,45 @@ test "after a detour is rejected, the route is the quickest that doesn't use it"
 
   expect other_ways > 100 and third_ways > 100 and dead_ends > 100
 }
+
+// The same world, with `copies` values of one setting in the place of each. The first copy of a
+// value keeps its number.
+fn World.widened(self, setting: Int, copies: Size) -> World {
+  var wide = World { ..self, rules: [] }
+  wide.sizes[setting] *= copies
+  for rule in @rules {
+    for nth in 0..(if rule[setting] < 0 { 1 } else { copies }) {
+      var twin = copy rule
+      twin[setting] += nth * @sizes[setting]
+      wide.rules.push(twin)
+    }
+  }
+
+  wide
+}
+
+// A route that needs no detour is found at once anyway, so those are left out.
+test "values that the rules treat alike make a route no harder to find, and no slower" {
+  set_time_limit(120s)
+  var rng = random.new(3), detours = 0, dead_ends = 0
+  while detours < 30 or dead_ends < 30 {
+    world = random_world(edit rng)
+    start = world.sizes.map(size => rng.below(size))
+    goal = world.sizes.map(size => rng.below(size))
+    if not world.allows(start) or not world.allows(goal) { continue }
+
+    (from, to) = (setup_of(words_of(start)), setup_of(words_of(goal)))
+    least = world.least_times(start).get(goal)
+    if least == least_time(catalog_of(world.lines()), from, to).ms() { continue }
+
+    wide = world.widened(rng.below(world.sizes.size), 300)
+    route = plan(catalog_of(wide.lines()), from, to) catch e {
+      expect e is :unreachable and least is none
+      dead_ends += 1
+      continue
+    }
+
+    expect wide.walk(start, route.steps) == (goal, try least)
+    detours += 1
+  }
+}
