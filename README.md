@@ -58,7 +58,7 @@ A PROBLEM is `no-instrument`, `unknown-setting NAME`, `unknown-value NAME=VALUE`
 | `error rejected NAME=VALUE REASON` | The instrument rejected a change on the way. |
 | `error failed REASON` | It was set up, but couldn't measure. |
 | `error unreachable` | Every route to this setup passes through a forbidden combination. |
-| `error too-hard` | The search for a route gave up. That takes many settings or values tied together by rules. |
+| `error too-hard` | The search for a route gave up. That takes rules which tie many settings together, or tell many values apart. |
 | `error instrument-lost` | It hung up, fell silent or made no sense, or the relay is stopping. |
 
 The connection is closed after `error bad-command`, `error too-long` (a line over 16 KiB),

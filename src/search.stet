@@ -5,7 +5,7 @@
 pub data Dial { change_time: Duration, start: u32, goal: u32, stops: List<u32> }
 
 // One dial at one value.
-pub data Stop { dial: Size, value: u32 }
+pub data Stop is Ordered { dial: Size, value: u32 }
 
 pub data Puzzle { dials: List<Dial>, forbidden: List<List<Stop>> }
 
@@ -33,7 +33,37 @@ data Lead is Ordered { rank: Cost, turns_left: Int, index: Int, cost: Cost }
 
 // Returns the turns to make, in order. The dials have to start in a position that's allowed.
 pub fn Puzzle.solve(self) -> List<Stop> fails NoRoute {
-  @search(:quickest) catch :too_hard { @search(:first_found) }
+  smaller = @without_twins()
+  smaller.search(:quickest) catch :too_hard { smaller.search(:first_found) }
+}
+
+// Two values of a dial are twins if they're forbidden beside the same stops of the other dials, as
+// the wavelengths in one band are. A route could use either, so only the goal or else the first is
+// kept, and the rules about the others go with them.
+fn Puzzle.without_twins(self) -> Puzzle {
+  var forbidden_beside = Map<Stop, List<List<Stop>>>()
+  for combination in @forbidden {
+    stops = combination.sorted()
+    for stop in stops {
+      forbidden_beside.get_or_insert(stop, []).push(stops.filter(other => other != stop))
+    }
+  }
+
+  var dials = copy @dials, kept = Set<Stop>()
+  for i, edit dial in dials {
+    var seen = Set<List<List<Stop>>>()
+    dial.stops.sort_by(value => value != dial.goal)
+    dial.stops.retain(value => {
+      var beside = forbidden_beside.swap_remove(Stop { dial: i, value }) else []
+      beside.sort()
+      seen.add(beside)
+    })
+
+    for value in dial.stops + [dial.start] { kept.add(Stop { dial: i, value }) }
+  }
+
+  forbidden = @forbidden.filter(combination => combination.all(stop => kept.has(stop)))
+  Puzzle { dials, forbidden }
 }
 
 // To be sure of the quickest route, a search may have to try every order of the turns. One that
