@@ -587,6 +587,53 @@ test "twelve scripts go closest first, or in order of arrival once they're overd
   })
 }
 
+// Bob asks before Cy, whose setup is closer by way of the gate. The other way is by the lamp.
+fn pass_bob_by_the_gate(lamp_time: Duration) {
+  dial_in(
+    """
+      setting x 1 a b
+      setting y 1 a b
+      setting z 900 a b
+      setting gate 1 open shut
+      setting lamp {lamp_time.ms()} on off
+      forbid x=a y=b gate=open lamp=on
+      forbid x=b y=a gate=open lamp=on
+      """,
+    "x=a y=a z=a gate=open lamp=on",
+  )
+  expect post("ann", "measure\n") == ""
+  expect post("bob", "set z=b\nmeasure\n") == "ok\n"
+  expect post("cy", "set x=b y=b\nmeasure\n") == "ok\n"
+  expect receive("meter") == "measure 1\n"
+  expect send("meter", "reading 1 5\n") == "set 2 gate=shut\n"
+}
+
+test "a turn that passed someone takes another route only if that's within their limit"
+    with scenarios {
+  (lamp_time, next_command, answer) = each([
+    (1h, "set 3 z=b\n", "error rejected gate=shut\n"),
+    (5s, "set 3 z=b\n", "error rejected gate=shut\n"),
+    (4s, "set 3 lamp=off\n", ""),
+  ])
+  with_relay(() => {
+    pass_bob_by_the_gate(lamp_time)
+    expect send("meter", "rejected 2\n") == next_command
+    expect receive("cy") == answer
+  })
+}
+
+test "a turn that passed nobody takes another route, however long" with scenarios {
+  with_relay(() => {
+    pass_bob_by_the_gate(1h)
+    expect post("cy", "measure\n") == ""
+    expect send("meter", "rejected 2\n") == "set 3 z=b\n"
+    expect post("ann", "set z=b\nmeasure\n") == "reading 5\nok\n"
+    wait(10s)
+    expect send("meter", "rejected 3\n") == "set 4 gate=shut\n"
+    expect send("meter", "rejected 4\n") == "set 5 lamp=off\n"
+  })
+}
+
 test "only the script whose setup can't be reached is told so" with scenarios {
   with_relay(() => {
     dial_in(
