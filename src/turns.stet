@@ -44,6 +44,13 @@ pub fn serve(edit connection: Connection, edit meter: Meter, timing: Timing) {
       }
   }
 
+  // A turn knows of every earlier request that it passes, and of their limit.
+  claim before take_turn(request: served, passed: passed, max_wait: limit) {
+    limit == timing.max_wait and last Bench.line returned requests and every waiting in requests {
+      waiting.ticket >= served.ticket or any known in passed { identical(known, waiting) }
+    }
+  }
+
   // That goes by the clock after every search, unless the turn is the oldest request's anyway.
   claim before take_turn(request: served) {
     (last Bench.line returned requests
@@ -112,7 +119,15 @@ pub fn serve(edit connection: Connection, edit meter: Meter, timing: Timing) {
     }
 
     request = line[plan.index]
-    outcome = take_turn(edit meter, edit link, edit connection, plan.route, request)
+    outcome = take_turn(
+      edit meter,
+      edit link,
+      edit connection,
+      plan.route,
+      request,
+      line[..plan.index],
+      timing.max_wait,
+    )
     answer(request.ticket, :served(outcome))
     last_turn = LastTurn { ticket: request.ticket, ended_at: Clock.monotonic() }
     ping_at = Clock.monotonic() + ping_interval
@@ -126,10 +141,21 @@ fn take_turn(
   edit connection: Connection,
   first_route: Route,
   request: Request,
+  passed: [Request],
+  max_wait: Duration,
 ) -> Outcome {
   // A measurement is the one that was just taken, in this request's setup.
   claim if succeeds and result is :measured(taken) {
     last Meter.measure(used) returned reply and reply == taken and used.position == request.wanted
+  }
+
+  // Another route is only taken if it would be over within the limit of everyone who was passed.
+  claim before Meter.measure_in(steps: taken) {
+    Meter.measure_in never returned _
+      or (last run_search<Route> returned other
+        and other.steps == taken
+        and last Clock.monotonic returned now
+        and every waiting in passed { now - waiting.asked_at + other.time < max_wait })
   }
 
   wanted = request.wanted
