@@ -30,8 +30,9 @@
 - A script takes its defaults from the first table that it meets, and keeps them if the instrument
   comes back with others. A setting that the new table adds gets its default. If one of the script's
   settings is gone, it has to `reset`. If a value is gone or newly forbidden, it has to `set` another.
-- If a value that was only a detour is rejected, the turn tries another route, up to three in all.
-  After a rejection, the instrument stays where it got to, and the next turn starts from there.
+- If a value that was only a detour is rejected, the turn tries another route, up to three in all,
+  unless that route would run up to the limit of someone that the turn passed. After a rejection,
+  the instrument stays where it got to, and the next turn starts from there.
 - `measure` takes no arguments. Whatever affects a reading has to be a setting, so that it's restored.
 - When the instrument is lost, every request in line is answered with an error, and none is retried.
 - A script that closes only its sending side still gets its answers. So one that quits while it's in

@@ -626,6 +626,7 @@ test "a turn that passed nobody takes another route, however long" with scenario
   with_relay(() => {
     pass_bob_by_the_gate(1h)
     expect post("cy", "measure\n") == ""
+    wait(10s)
     expect send("meter", "rejected 2\n") == "set 3 z=b\n"
     expect post("ann", "set z=b\nmeasure\n") == "reading 5\nok\n"
     wait(10s)

@@ -67,9 +67,12 @@ pub fn choose(line: [Request], favorite: Plan, now: MonotonicTime, max_wait: Dur
     now - passed.asked_at + favorite.route.time < max_wait
   }
 
-  has_time =
-    line[..favorite.index].all(passed => now - passed.asked_at + favorite.route.time < max_wait)
-  if has_time { favorite.index } else { 0 }
+  if may_pass(line[..favorite.index], favorite.route, now, max_wait) { favorite.index } else { 0 }
+}
+
+// Whether the changes of `way` would be over before any of `passed` has waited for `max_wait`.
+pub fn may_pass(passed: [Request], way: Route, now: MonotonicTime, max_wait: Duration) -> Bool {
+  passed.all(request => now - request.asked_at + way.time < max_wait)
 }
 
 pub data LastTurn { ticket: Ticket, ended_at: MonotonicTime }

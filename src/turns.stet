@@ -172,6 +172,7 @@ fn take_turn(
       return outcome
     }
 
+    if not schedule.may_pass(passed, other, Clock.monotonic(), max_wait) { return outcome }
     steps = other.steps
   }
 }
