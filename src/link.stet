@@ -13,7 +13,7 @@ pub type Broken = no_reply | bad_reply
 pub type Verdict = accepted | rejected(reason: Text)
 pub type Measurement = reading(Text) | failed(reason: Text)
 
-pub type Link { reply_timeout: Duration, last_number: Int = 0 }
+pub unique type Link { reply_timeout: Duration, last_number: Int = 0 }
   // Each command takes a new number, even if it fails.
   claim every method { @last_number == old @last_number + 1 }
 
@@ -68,6 +68,7 @@ pub fn Link.change(
 
 pub fn Link.measure(edit self, edit connection: Connection) -> Measurement {
   claim before Connection.send(_, bytes) { bytes == "measure {old @last_number + 1}\n" }
+  claim Connection.send.calls.size <= 1
 
   // The result is the instrument's reply to this very command.
   claim before Connection.read_line { Connection.send returned _ }
@@ -87,6 +88,7 @@ pub fn Link.measure(edit self, edit connection: Connection) -> Measurement {
 
 pub fn Link.ping(edit self, edit connection: Connection) {
   claim before Connection.send(_, bytes) { bytes == "ping {old @last_number + 1}\n" }
+  claim Connection.send.calls.size <= 1
 
   reply = @exchange(edit connection, "ping", "", 0s)
   if reply != (Reply { word: "ok", text: "" }) { fail Broken.bad_reply }

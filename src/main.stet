@@ -21,8 +21,9 @@ claim never uses link.Link.measure except [meter.Meter.measure]
 // The record of its settings starts from what the instrument says as it dials in.
 claim never uses meter.Meter.new except [instrument.read_table]
 
-// Only a script's own connection puts its requests in line, or takes them out.
+// Only a script's own connection puts its requests in line, reads their answers or takes them out.
 claim never uses bench.Bench.submit except [script.handle_connection]
+claim never uses bench.Bench.answer_for except [script.measure]
 claim never uses bench.Bench.forget except [script.handle_connection]
 
 // An answer comes from the turns, or says that the instrument was lost.

@@ -5,7 +5,8 @@ import ./catalog { Catalog }
 import ./link { Link, Measurement, Verdict }
 import ./setup { Choice, Setup }
 
-pub type Meter {
+// It's unique, since a change that went through a copy would be missing from the record.
+pub unique type Meter {
   pub readonly catalog: Frozen<Catalog>,
   pub readonly position: Setup,  // The settings that it dialed in with, and each confirmed change.
 }

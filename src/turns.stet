@@ -29,6 +29,9 @@ pub fn serve(edit connection: Connection, edit meter: Meter, timing: Timing) {
   claim Link.new.calls.size <= 1
   claim never uses Connection.send except [Link.change, Link.measure, Link.ping]
 
+  // After a change with no clear reply, the record may be wrong, so nothing more is sent.
+  claim before Connection.send { Link.change never failed }
+
   // However busy the line is, each look at it is followed by a look at the connection.
   claim before Bench.line {
     after Bench.line returned _ { Connection.wait_for_input_or called }
