@@ -83,7 +83,8 @@ The relay replies `ok`, or `error REASON` and hangs up. Then it sends one number
 
 After a late or an unexpected line, the relay hangs up, and the instrument has to dial in again. The
 relay only knows what it's told. So if a change half happens, or someone turns a knob, the instrument
-has to hang up, come to rest and dial in again. demo/meter.py is a small example.
+has to hang up, come to rest and dial in again. If it's told `error already-connected`, it should keep
+trying, since its old connection may not have been dropped yet. demo/meter.py is a small example.
 
 ## What's proved, checked and tested
 
@@ -93,14 +94,17 @@ has to hang up, come to rest and dial in again. demo/meter.py is a small example
 - A request holds each value that its script last `set`, unless a `reset` came since. Its other values
   are defaults, from a table that the script has met. From one request to the next, a value only
   changes by that script's own command. Reading the commands from the connection is only tested.
+- A command that meets a table gives the script a value for each of that table's settings, and a
+  command changes no value that it doesn't name, unless it's `reset`.
 - A request never changes while it's in line.
 
 *Your answer*
 - A request gets at most one answer, and a turn's outcome is kept for that turn's request alone.
 - A script only looks at its own answer, and each command gets one reply before the next is read.
 - A reading is the text of the instrument's reply, by number, to the `measure` of that turn.
-- When the relay gives up on the instrument, every request in line is answered. That it does give up,
-  that a turn ever comes, and that a waiting script is woken, are only tested.
+- When the instrument's place is freed, every request in line is given an answer. That it's freed when
+  the instrument is lost or the relay stops, that a turn ever comes, and that a waiting script is woken
+  and told in time, are only tested.
 
 *The instrument*
 - The line that's sent for a change names the change that was checked, and nothing else. No two
@@ -108,11 +112,15 @@ has to hang up, come to rest and dial in again. demo/meter.py is a small example
 - Only `ok` with that command's number accepts a change. The relay's record of the settings takes on a
   change exactly when it's accepted. Reading the table and the `ready` line is only tested.
 - Once a change on a route is rejected, that route ends with no measurement.
+- After a change that got no clear reply, no other command is sent on that connection.
 
 *Your wait*
 - Each turn is picked from the whole line, in order of arrival. If a request has waited for the limit
   by then, no later one gets the turn. The time that the search for a route took counts too.
-- A pause is never set to run past the limit of anyone in line.
+- Neither a pause nor the time allowed for comparing routes is set to run past the limit of anyone in
+  line. That the comparison stops then is only tested.
+- After a rejected detour, another route is only taken if, by its planned time, it ends within the limit
+  of everyone that the turn passed.
 
 These proofs take Stet's sockets, clock and shared state on trust, and the instrument at its word.
 
@@ -125,10 +133,11 @@ If one fails, the relay hangs up on the instrument. That's only tested, by givin
 
 **Only tested**
 - Routes are found when they exist, and are the quickest, even around a rejected detour. They're
-  compared with a plain search on thousands of small tables. Where there are too many orders to
-  compare, any safe route is taken.
+  compared with a plain search on thousands of small tables, and on some with hundreds of values that
+  the rules treat alike. Where there are too many orders to compare, any safe route is taken.
 - The closest setup goes first, even in a long line, and `unreachable` goes to the script it's about.
 - Several scripts at once, with an instrument that rejects changes and hangs up partway.
 - An instrument that comes back with a table that drops, adds or forbids something.
-- That the options take effect, and timeouts and shutdown.
+- That the options take effect, and timeouts, pings and shutdown.
+- That a line which has arrived before a command is never taken as its reply.
 - 300 scripts on the largest table, through the built program.
