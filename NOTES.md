@@ -1,42 +1,42 @@
 # Notes
 
 ## Open questions
-- **Is the limit on a wait a deadline?** No order of turns can keep a deadline when enough slow
-  setups are in line, short of refusing some. So it's taken as a limit on being passed over: once a
-  script has waited that long, only scripts that asked earlier go first. Nobody is refused for
-  having waited, and a later script's slow measurement, whose time isn't in the table, can run past
-  it.
-- **What did a script "last ask for", if it asked for something impossible?** Just that. The relay
-  remembers it and refuses to measure, and doesn't fall back on the script's earlier setup.
-- **Who may connect?** The spec has no sign-in, so there's none. The instrument has an address of
-  its own, which can be kept out of the scripts' reach.
-- **May the relay give up on a route that exists?** It does, with `error too-hard`, after a few
-  tenths of a second on one group of settings. Two settings of 120 values each that the rules all
-  tell apart can be enough. A longer search would find more, and keep the instrument idle for
-  longer.
-- **Should a rejected detour be remembered?** It's forgotten when the turn ends, since the fault may
-  pass. So a setup always fails if its first three detours are always rejected, even if a fourth
-  would work. The alternative is to avoid a rejected value until the instrument dials in again.
-- **May the instrument's rejection cost a script its turn, when there's another way?** It does if
-  that way would run up to the limit of someone that the script passed. It gets `error rejected`,
-  and may ask again. The alternative is to put it back in line, unanswered.
+- **Is `unreachable` a refusal that needs no turn?** It isn't taken as one, and nor is `too-hard`.
+  They come from a search, which is only made between turns, and a hold is one turn. So another
+  script gets them once the hold is over. Searching sooner would hold up the holder's measurements.
+- **Who goes when the closest request is a hold that's too long to pass the others?** The closest of
+  the rest, which may have asked after that hold. The alternative is the oldest request, but then
+  one long hold in line would stop close setups from being favored at all.
 
 ## Rules that must always hold
 1. My measurement is taken under exactly the settings that I last asked for, or not at all.
 2. The instrument never passes through a combination that it forbids.
 3. A change that the instrument rejected, or never confirmed, is never taken as applied.
-4. Once I've waited for the limit, nobody who asked after me goes before me.
+4. Once I've waited for the limit, no turn that was asked for after mine begins before mine.
 5. Each measurement that I ask for gets one answer, and it's mine.
 6. Nothing that another script does changes my settings, even those that I never named.
+7. While I hold the instrument, it's changed and read only for my own measurements.
+8. Any reading that I get between my `hold` and my `release` was taken in that hold.
 
 ## Other rules
+- The limit on a wait isn't a deadline, but a limit on being passed over. Nobody is refused for
+  having waited, and a later script's slow measurement, whose time isn't in the table, can run past
+  it.
+- An impossible `set` is remembered. The relay refuses to measure, and doesn't fall back on the
+  script's earlier setup.
+- There's no sign-in. The instrument has an address of its own, which can be kept out of the
+  scripts' reach.
+- A search may give up on a route that exists, with `error too-hard`, after a few tenths of a second
+  on one group of settings. Two settings of 120 values each that the rules all tell apart can be
+  enough.
 - A setup's closeness is the time that its route takes by the table, detours included. On a tie the
   older request goes first. Only the eight that look closest without detours are compared.
 - Routes are only compared until someone reaches the limit. Then the oldest request goes.
 - A closer setup doesn't go first if its changes would run up to the limit of someone that it
   passes.
-- A wait is counted from when the relay takes up the `measure`, after that script's earlier replies.
-- A turn is one measurement, and is never interrupted.
+- A wait is counted from when the relay takes up the `measure` or `hold`, after that script's
+  earlier replies.
+- A turn is one measurement or one hold, and nobody's limit cuts it short.
 - The pause after a reading is no longer than the changes that it might save, and ends as soon as
   that script asks again.
 - A script takes its defaults from the first table that it meets, by any command, and keeps them if
@@ -44,8 +44,11 @@
   of the script's settings is gone, it has to `reset`. If a value is gone or newly forbidden, it has
   to `set` another.
 - If a value that was only a detour is rejected, the turn tries another route, up to three in all,
-  unless that route would run up to the limit of someone that the turn passed. After a rejection,
-  the instrument stays where it got to, and the next turn starts from there.
+  unless that route would run up to the limit of someone that the turn passed. Then the rejection
+  costs the script its turn: it gets `error rejected`, and may ask again. After a rejection, the
+  instrument stays where it got to, and the next turn starts from there.
+- Rejected detours are forgotten after a turn, and in a hold after each measurement. So a setup
+  always fails if its first three detours are always rejected, even if a fourth would work.
 - `measure` takes no arguments. Whatever affects a reading has to be a setting, so that it's
   restored.
 - When the instrument is lost, every request in line is answered with an error, and none is retried.
@@ -55,7 +58,28 @@
   leaves so many replies unread that none can be sent for a minute.
 - An instrument is refused if another is connected, if it dials in with a forbidden combination, or
   if a `forbid` line names something that no earlier line declared. A change may take up to a day.
-- An instrument that has had no command for 15 s is pinged. Its replies can be up to 16 KiB, with no
-  control characters but tabs.
+- An instrument that has had no command for 15 s is pinged, even during a hold. Its replies can be
+  up to 16 KiB, with no control characters but tabs.
 - At SIGTERM, the turn in progress has three seconds to finish. Then everyone in line is told
   `error instrument-lost`.
+
+### Holds
+- A hold waits in line like a `measure` of the script's present setup, and can get the same errors.
+  `already-held` comes ahead of `hold-too-long`, and that comes ahead of the rest. A number that's
+  too large to store is too long, and not a bad command.
+- A hold is as close as its setup is. It only passes an older request if its changes and all of its
+  time would be over before that request's limit, by its first route or by another. One that can't
+  pass even without detours takes no place among the eight that are compared.
+- A hold's time counts from `held`. No pause follows a hold, even one that was rejected.
+- The holder's measurements go at once, and an error in one doesn't end the hold. Other scripts'
+  measurements and holds wait, but not their other commands, or refusals that need no turn.
+- A hold ends at `release`, when its time is up, when the holder asks for a measurement whose changes
+  wouldn't be over before then, when the holder is gone or has closed its sending side and had all
+  its answers, when the instrument is lost, and when the relay is stopping.
+- A measurement that's under way when the time is up is finished. One that hasn't begun, as when it
+  waited for a ping's reply, gets `error not-held`.
+- After a rejected detour, a route that wouldn't fit in the hold isn't tried. The answer is
+  `error rejected`, and the hold goes on.
+- After a hold that wasn't granted, or that ended without `release`, `measure` gets `error not-held`
+  ahead of any other error, until the script sends `release` or is `held` again. One that's waiting
+  for its answer when the instrument is lost gets `error instrument-lost`.
