@@ -13,11 +13,17 @@ pub type Broken = no_reply | bad_reply
 pub type Verdict = accepted | rejected(reason: Text)
 pub type Measurement = reading(Text) | failed(reason: Text)
 
-pub unique type Link { reply_timeout: Duration, last_number: Int = 0 }
+pub unique type Link {
+  reply_timeout: Duration,
+  last_number: Int = 0,
+  pub readonly idle_since: MonotonicTime,  // When the last command was answered.
+}
   // Each command takes a new number, even if it fails.
   claim every method { @last_number == old @last_number + 1 }
 
-pub fn Link.new(reply_timeout: Duration) -> Link { Link { reply_timeout } }
+pub fn Link.new(reply_timeout: Duration) -> Link {
+  Link { reply_timeout, idle_since: Clock.monotonic() }
+}
 
 // Whether `line` is `WORD NUMBER TEXT`. The text may be empty, and may have blanks around it.
 spec fn is_reply(line: [u8], word: [u8], number: Int, text: [u8]) -> Bool {
@@ -121,6 +127,7 @@ fn Link.exchange(
     fail Broken.no_reply
   }
 
+  @idle_since = Clock.monotonic()
   parse_reply(line, @last_number) else fail Broken.bad_reply
 }
 

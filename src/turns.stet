@@ -92,12 +92,10 @@ pub fn serve(edit connection: Connection, edit meter: Meter, timing: Timing) {
   }
 
   var link = Link(timing.reply_timeout), last_turn: LastTurn? = none
-  var ping_at = Clock.monotonic() + ping_interval
   while not listener.is_draining() {
-    until_ping = ping_at - Clock.monotonic()
+    until_ping = ping_interval - (Clock.monotonic() - link.idle_since)
     if until_ping <= 0s {
       link.ping(edit connection)
-      ping_at = Clock.monotonic() + ping_interval
       continue
     }
 
@@ -133,7 +131,6 @@ pub fn serve(edit connection: Connection, edit meter: Meter, timing: Timing) {
     )
     answer(request.ticket, :served(outcome))
     last_turn = LastTurn { ticket: request.ticket, ended_at: Clock.monotonic() }
-    ping_at = Clock.monotonic() + ping_interval
   }
 }
 
