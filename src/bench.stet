@@ -1,4 +1,5 @@
-// What the scripts' tasks and the instrument's task share: the table, and the line of requests.
+// What the scripts' tasks and the instrument's task share: the table, the line of requests and the
+// hold.
 import shared_state { SharedState, Table, Tx, Visitor }
 import tasks
 import ./catalog { Catalog, Problem }
@@ -8,25 +9,33 @@ import ./setup { Setup }
 
 pub shared port Shared = SharedState<Bench>
 
-pub const request_added = tasks.Notify.new()
-pub const answered = tasks.Notify.new()  // Derive from it with a ticket.
+pub const work_changed = tasks.Notify.new()  // A request was added, or a hold has ended.
+pub const answered = tasks.Notify.new()      // Derive from it with a ticket.
 
 // Tickets count up, and are never used again, so an answer can't reach the wrong script.
 pub type Ticket = Int
+
+// A hold is known by the ticket of the request for it. A measurement in one is part of its turn.
+pub type Purpose = measure | hold(length: Duration) | measure_in(hold: Ticket)
 
 pub data Request {
   ticket: Ticket,
   wanted: Frozen<Setup>,
   asked_at: MonotonicTime,
+  purpose: Purpose = :measure,
   follows: Ticket? = none,  // The same script's previous request.
 }
 
-pub type Answer = served(Outcome) | no_route(NoRoute) | instrument_lost
+pub type Answer = served(Outcome) | no_route(NoRoute) | instrument_lost | not_held
 
-// A script has at most one request or answer here, so the listener's slots limit the tables.
+pub data Hold { ticket: Ticket, ends_at: MonotonicTime }
+
+// A script has at most one request or answer here, besides its hold's, so the listener's slots
+// limit the tables.
 pub type Bench {
   pub readonly catalog: Frozen<Catalog>? = none,  // The table of the instrument that's connected.
   pub readonly last_ticket: Ticket = 0,
+  pub readonly hold: Hold? = none,  // It stays here until it's ended, even if its time is up.
   waiting: Table<Ticket, Request> = Table(),  // A request stays here during its turn.
   answers: Table<Ticket, Answer> = Table(),
 }
@@ -85,7 +94,7 @@ pub fn Bench.attach(edit self, take offered: Frozen<Catalog>) -> Bool {
   true
 }
 
-// No request outlasts the table that it was checked against.
+// No request or hold outlasts the table that it was checked against.
 pub fn Bench.detach(edit self, edit tx: Tx) {
   claim @catalog is none
   claim every ticket: Ticket {
@@ -97,6 +106,7 @@ pub fn Bench.detach(edit self, edit tx: Tx) {
   }
 
   @catalog = none
+  @hold = none
   tickets = tickets_in(@waiting)
   for done, ticket in tickets {
     invariant every other: Ticket {
@@ -150,18 +160,47 @@ pub fn Bench.answer(edit self, edit tx: Tx, ticket: Ticket, take answer: Answer)
   tx.wake_all(answered.derive(ticket))
 }
 
+// ## Holds
+
+// Does nothing if the script has left.
+pub fn Bench.begin_hold(edit self, ticket: Ticket, now: MonotonicTime) {
+  require @hold is none
+
+  if @waiting.get(ticket)?.purpose is some(:hold(length)) {
+    @hold = Hold { ticket, ends_at: now + length }
+  }
+}
+
+pub fn Bench.is_held_by(self, ticket: Ticket, now: MonotonicTime) -> Bool {
+  @hold is some(current) and current.ticket == ticket and now < current.ends_at
+}
+
+// Does nothing unless `ticket` is that of the present hold.
+pub fn Bench.end_hold(edit self, edit tx: Tx, ticket: Ticket) {
+  if @hold?.ticket != ticket { return }
+  for other in tickets_in(@waiting) {
+    if @waiting.get(other)?.purpose is some(:measure_in(_)) { @answer(edit tx, other, :not_held) }
+  }
+
+  @hold = none
+  tx.wake_all(work_changed)
+}
+
 // ## For the scripts
 
-pub type Refusal = no_instrument | unfit(Problem)
+pub type Refusal = not_held | no_instrument | unfit(Problem)
 
 pub fn Bench.submit(
   edit self,
   edit tx: Tx,
   wanted: Setup,
+  purpose: Purpose,
   follows: Ticket?,
   now: MonotonicTime,
 ) -> Ticket fails Refusal {
-  claim succeeds == (old @catalog is some(rules) and rules.problem(wanted) is none)
+  spec is_hold_over = purpose is :measure_in(hold) and not (old self).is_held_by(hold, now)
+  claim succeeds
+    == (not is_hold_over and old @catalog is some(rules) and rules.problem(wanted) is none)
 
   // The request holds this setup and this time, and its ticket is later than any before it.
   claim if succeeds {
@@ -174,6 +213,7 @@ pub fn Bench.submit(
     identical(self, old self)
   }
 
+  if purpose is :measure_in(hold) and not @is_held_by(hold, now) { fail Refusal.not_held }
   current = @catalog else fail Refusal.no_instrument
   if current.problem(wanted) is some(problem) { fail Refusal.unfit(problem) }
 
@@ -182,10 +222,11 @@ pub fn Bench.submit(
     ticket: @last_ticket,
     wanted: Frozen.of(wanted),
     asked_at: now,
+    purpose,
     follows,
   })
 
-  tx.wake_all(request_added)
+  tx.wake_all(work_changed)
   @last_ticket
 }
 

@@ -41,7 +41,7 @@ fn handle_instrument(edit connection: listener.Connection, route: Str) {
 fn broken_relay(route: Str) -> u8 {
   with Shared = bench.new() {
     _ = tasks.all(
-      () => listen(8090, script.options, peer => script.handle_connection(edit peer)),
+      () => listen(8090, script.options, peer => script.handle_connection(edit peer, 60s)),
       () => listen(7001, options, peer => handle_instrument(edit peer, route)),
     )
   }

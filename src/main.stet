@@ -23,17 +23,18 @@ claim never uses meter.Meter.new except [instrument.read_table]
 
 // Only a script's own connection puts its requests in line, reads their answers or takes them out.
 claim never uses bench.Bench.submit except [script.handle_connection]
-claim never uses bench.Bench.answer_for except [script.measure]
+claim never uses bench.Bench.answer_for except [script.await_answer]
 claim never uses bench.Bench.forget except [script.handle_connection]
 
-// An answer comes from the turns, or says that the instrument was lost.
-claim never uses bench.Bench.answer except [turns.serve, bench.Bench.detach]
+// An answer comes from the turns, or says that the instrument was lost or the hold has ended.
+claim never uses bench.Bench.answer except [turns.serve, bench.Bench.detach, bench.Bench.end_hold]
 claim never uses meter.Meter.measure_in except [turns.serve]
 
 data Options is cli.Cli {
   scripts: net.Address,          // where the scripts connect
   instrument: net.Address,       // where the instrument dials in
   max_wait: Wait = 10s,          // how long a script may be passed over for closer setups
+  max_hold: Wait = 60s,          // the longest that a script may hold the instrument
   linger: Wait = 100ms,          // how long a script's setup is kept for its next measurement
   reply_timeout: Timeout = 30s,  // the instrument's time to reply, on top of a change's
 }
@@ -52,19 +53,19 @@ fn main() {
 
   with Shared = bench.new() {
     _ = tasks.all(
-      () => serve_scripts(options.scripts),
+      () => serve_scripts(options.scripts, options.max_hold),
       () => serve_instrument(options.instrument, timing),
     )
   }
 }
 
-fn serve_scripts(address: net.Address) {
+fn serve_scripts(address: net.Address, max_hold: Duration) {
   has_listened = listener.serve(
     address.host,
     address.port,
     script.options,
     port => Console.line("listening for scripts on {address.line_with_port(port)}"),
-    connection => script.handle_connection(edit connection),
+    connection => script.handle_connection(edit connection, max_hold),
     send_goodbye,
   )
   if not has_listened { tasks.quit(1) }

@@ -685,6 +685,129 @@ test "a script that measures again at once keeps its setup, and one that doesn't
   })
 }
 
+// ## Holding
+
+// The table of demo/meter.py.
+fn dial_in_demo() {
+  dial_in(
+    """
+      setting range 200 high low
+      setting filter 1000 clear dark infrared
+      setting shutter 50 closed open
+      forbid range=low filter=clear shutter=open
+      """,
+    "range=high filter=clear shutter=closed",
+  )
+}
+
+// Expects the next command to be measurement `number`, and `script` to be given its reading.
+fn expect_measured(script: Str, number: Int, reading: Str = "0 lux") {
+  expect post("meter", "") == "measure {number}\n"
+  expect post("meter", "reading {number} {reading}\n") == ""
+  expect post(script, "") == "reading {reading}\n"
+}
+
+test "nobody comes between a dark and a light reading in one hold" with scenarios {
+  with_relay(() => {
+    dial_in_demo()
+    expect send("ann", "hold 3000\n") == "held\n"
+    expect send("bob", "set filter=dark shutter=open\nmeasure\n") == "ok\n"
+    expect post("ann", "measure\n") == ""
+    expect_measured("ann", 1)
+    wait(500ms)
+    expect send("ann", "set shutter=open\nmeasure\n") == "ok\n"
+    expect post("meter", "") == "set 2 shutter=open\n"
+    expect post("meter", "ok 2\n") == "measure 3\n"
+    expect post("meter", "reading 3 420 lux\n") == ""
+    expect post("ann", "") == "reading 420 lux\n"
+    expect post("bob", "") == ""
+    expect post("meter", "") == ""
+    expect send("ann", "release\n") == "ok\n"
+    expect post("meter", "") == "set 4 filter=dark\n"
+    expect post("meter", "ok 4\n") == "measure 5\n"
+    expect send("meter", "reading 5 4.2 lux\n") == ""
+    expect receive("bob") == "reading 4.2 lux\n"
+  })
+}
+
+test "a hold ends when its time is up, and then its series is refused" with scenarios {
+  with_relay(() => {
+    dial_in_demo()
+    expect send("ann", "hold 300\n") == "held\n"
+    expect post("bob", "measure\n") == ""
+    expect exchange("meter", "", 170ms) == ""
+    wait(20ms)
+    expect_measured("bob", 1)
+    expect send("ann", "measure\nmeasure\nrelease\nmeasure\n")
+      == "error not-held\nerror not-held\nok\n"
+    expect_measured("ann", 2)
+  })
+}
+
+test "a hold takes a whole number of milliseconds, up to --max-hold" with scenarios {
+  (options, most) = each([("", 60_000), ("--max-hold 2s", 2000)])
+  with_options(options, () => {
+    dial_in_demo()
+    expect send("ann", "hold {most + 1}\nmeasure\nrelease\nmeasure\n")
+      == "error hold-too-long\nerror not-held\nok\n"
+    expect_measured("ann", 1)
+    expect send("ann", "hold {"9".repeat(40)}\n") == "error hold-too-long\n"
+    expect send("ann", "hold {most}\nrelease\nhold 001\n") == "held\nok\nheld\n"
+    for line in [
+      "hold", "hold 0", "hold 00", "hold 1.5", "hold +5", "hold -5", "hold 5s", "hold 5 5",
+      "release now",
+    ] {
+      expect_goodbye("bob", "{line}\nshow\n", "error bad-command\n")
+    }
+  })
+}
+
+test "an error doesn't end a hold, but closing the connection does" with scenarios {
+  with_relay(() => {
+    dial_in_demo()
+    expect send("ann", "hold 9000\n") == "held\n"
+    expect post("bob", "measure\n") == ""
+    expect send("ann", "set filter=infrared\nmeasure\nhold 100\nreset\nmeasure\n") == "ok\n"
+    expect receive("meter") == "set 1 filter=infrared\n"
+    expect send("meter", "rejected 1 not fitted\n") == "measure 2\n"
+    expect receive("ann") == "error rejected filter=infrared not fitted\nerror already-held\nok\n"
+    expect send("meter", "reading 2 0 lux\n") == ""
+    expect receive("ann") == "reading 0 lux\n"
+    expect receive("bob") == ""
+    close("ann")
+    expect_measured("bob", 3)
+  })
+}
+
+test "nobody's limit cuts a hold short, but the next hold waits its turn" with scenarios {
+  with_options("--max-wait 200ms", () => {
+    dial_in_demo()
+    expect send("ann", "hold 2000\n") == "held\n"
+    expect send("bob", "measure\n") == ""
+    expect post("ann", "measure\nrelease\nhold 2000\n") == ""
+    expect receive("meter") == "measure 1\n"
+    expect send("meter", "reading 1 0 lux\n") == "measure 2\n"
+    expect receive("ann") == "reading 0 lux\nok\n"
+    expect send("meter", "reading 2 0 lux\n") == ""
+    expect receive("bob") == "reading 0 lux\n"
+    expect receive("ann") == "held\n"
+  })
+}
+
+test "a hold doesn't outlast the instrument's connection" with scenarios {
+  with_relay(() => {
+    dial_in_demo()
+    expect send("ann", "hold 9000\n") == "held\n"
+    hang_up()
+    dial_in_demo()
+    expect post("bob", "measure\n") == ""
+    expect_measured("bob", 1)
+    expect send("ann", "measure\n") == "error not-held\n"
+    expect send("ann", "hold 1000\nmeasure\n") == "held\n"
+    expect_measured("ann", 2)
+  })
+}
+
 // ## A busy laboratory
 
 // The light meter of fixtures.tests, with its rules written out again. Its reading is its settings.

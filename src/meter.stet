@@ -23,7 +23,26 @@ pub fn Meter.new(take catalog: Frozen<Catalog>, take position: Setup) -> Meter {
   Meter { catalog, position }
 }
 
-pub type Outcome = measured(Measurement) | rejected(Choice, reason: Text)
+// With `ready`, the instrument is in the setup that was wanted, and nothing was measured.
+pub type Outcome = measured(Measurement) | ready | rejected(Choice, reason: Text)
+
+// Makes the changes, until the instrument rejects one of them.
+pub fn Meter.set_up(
+  edit self,
+  edit link: Link,
+  edit connection: Connection,
+  steps: [Choice],
+  wanted: Setup,
+) -> Outcome {
+  for step in steps {
+    if @change(edit link, edit connection, step) is :rejected(reason) {
+      return :rejected(step, reason)
+    }
+  }
+
+  if @position != wanted { panic("the route doesn't end at the setup that's wanted") }
+  :ready
+}
 
 // Makes the changes and then measures, unless the instrument rejects one of them.
 pub fn Meter.measure_in(
@@ -40,12 +59,8 @@ pub fn Meter.measure_in(
 
   claim if Link.change returned :rejected(_) { Link.measure never called }
 
-  for step in steps {
-    if @change(edit link, edit connection, step) is :rejected(reason) {
-      return :rejected(step, reason)
-    }
-  }
-
+  outcome = @set_up(edit link, edit connection, steps, wanted)
+  if outcome is not :ready { return outcome }
   :measured(@measure(edit link, edit connection, wanted))
 }
 
@@ -92,9 +107,9 @@ fn Meter.change(edit self, edit link: Link, edit connection: Connection, step: C
 }
 
 fn Meter.measure(self, edit link: Link, edit connection: Connection, wanted: Setup) -> Measurement {
+  proved require @position == wanted
   claim before Link.measure { @position == wanted }
   claim if succeeds { last Link.measure returned reply and reply == result }
 
-  if @position != wanted { panic("the route doesn't end at the setup that's wanted") }
   link.measure(edit connection)
 }

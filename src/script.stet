@@ -3,7 +3,7 @@
 import shared_state
 import tasks
 import server/listener { Connection }
-import ./bench { Answer, Bench, Shared, Ticket, answered }
+import ./bench { Answer, Bench, Purpose, Refusal, Shared, Ticket, answered }
 import ./catalog { Catalog }
 import ./setup { Setup, max_settings }
 
@@ -19,7 +19,7 @@ pub const options: listener.Options = listener.Options {
   limits: tasks.Limits { cpu: :per_slice(10s), memory: 8 << 20 },
 }
 
-type Command = set(Setup) | reset | show | show_table | measure
+type Command = set(Setup) | reset | show | show_table | measure | hold(Duration) | release
 
 fn parse_command(line: [u8]) -> Command? {
   words = (try line.utf8()).words().list()
@@ -29,8 +29,16 @@ fn parse_command(line: [u8]) -> Command? {
     ["show"] => :show
     ["table"] => :show_table
     ["measure"] => :measure
+    ["hold", ms] => :hold(try parse_length(ms))
+    ["release"] => :release
     else => none
   }
+}
+
+// A number that's too large to store is still a length, and is refused as too long.
+fn parse_length(text: Str) -> Duration? {
+  ms = try text.parse_size_clamped()
+  if ms >= 1 { Duration.from_ms(ms) } else { none }
 }
 
 // The value in the latest `set` that named this setting, unless a `reset` has come since.
@@ -87,7 +95,7 @@ spec fn has_stayed_put(wanted: Setup) -> Bool {
   }
 }
 
-pub fn handle_connection(edit connection: Connection) {
+pub fn handle_connection(edit connection: Connection, max_hold: Duration) {
   // A request has each value that this script last asked for.
   claim before Bench.submit(wanted: requested) { is_as_asked(requested) }
 
@@ -108,7 +116,7 @@ pub fn handle_connection(edit connection: Connection) {
     }
   }
 
-  var wanted = Setup(), last_ticket: Ticket? = none
+  var wanted = Setup(), series = Series.released, last_ticket: Ticket? = none
   loop {
     invariant is_as_asked(wanted)
     invariant has_only_own_values(wanted)
@@ -122,8 +130,14 @@ pub fn handle_connection(edit connection: Connection) {
     // A line that can't be followed closes the connection. It may have been meant to change a
     // setting, and a measurement that was sent behind it would then be taken under the wrong one.
     command = parse_command(line) else return connection.send("error bad-command\n")
-    reply = carry_out(edit connection, command, edit wanted, edit last_ticket)
-      else return connection.send("error too-many-settings\n")
+    reply = carry_out(
+      edit connection,
+      command,
+      max_hold,
+      edit wanted,
+      edit series,
+      edit last_ticket,
+    ) else return connection.send("error too-many-settings\n")
     connection.send("{reply}\n")
   }
 }
@@ -133,7 +147,7 @@ spec fn value_after(command: Command, wanted: Setup, setting: Text) -> Text? {
   match command {
     :reset => none
     :set(changes) => changes.get(setting) else wanted.get(setting)
-    :show | :show_table | :measure => wanted.get(setting)
+    :show | :show_table | :measure | :hold(_) | :release => wanted.get(setting)
   }
 }
 
@@ -141,7 +155,9 @@ spec fn value_after(command: Command, wanted: Setup, setting: Text) -> Text? {
 fn carry_out(
   edit connection: Connection,
   command: Command,
+  max_hold: Duration,
   edit wanted: Setup,
+  edit series: Series,
   edit last_ticket: Ticket?,
 ) -> Text? {
   claim if succeeds {
@@ -174,7 +190,17 @@ fn carry_out(
     :measure => {
       connection.flush()  // The table may change during this wait, so the defaults come after it.
       _ = meet_table(edit wanted)
-      measure(edit connection, wanted, edit last_ticket)
+      measure(edit connection, wanted, series, edit last_ticket)
+    }
+    :hold(length) => {
+      connection.flush()
+      _ = meet_table(edit wanted)
+      hold(edit connection, wanted, length, max_hold, edit series, edit last_ticket)
+    }
+    :release => {
+      _ = meet_table(edit wanted)
+      series = :released
+      "ok"
     }
     :show => {
       _ = meet_table(edit wanted)
@@ -207,22 +233,29 @@ fn describe_table(edit wanted: Setup) -> Text {
   text
 }
 
-// ## Measuring
+// ## Measuring and holding
 
-// However the connection ends, this is dropped and takes the request out of the line.
-unique type Place { ticket: Ticket } cleanup leave_line(ticket)
+// However the connection ends, this is dropped. That takes the request out of the line, or ends the
+// hold that it was given.
+unique type Place { ticket: Ticket } cleanup leave(ticket)
 
-fn leave_line(ticket: Ticket) {
-  shared_state.change(Shared, (state, _) => state.forget(ticket))
+fn leave(ticket: Ticket) {
+  shared_state.change(Shared, (state, tx) => {
+    state.end_hold(edit tx, ticket)
+    state.forget(ticket)
+  })
 }
 
-spec fn is_own(ticket: Ticket) -> Bool { last Bench.submit returned own and own == ticket }
+// What came of the script's last `hold`, unless it has sent `release` since. A hold that was
+// granted may have ended, which only the Bench knows.
+type Series = released | refused | granted(Place)
 
-fn measure(edit connection: Connection, wanted: Setup, edit last_ticket: Ticket?) -> Text {
-  claim before Bench.submit(wanted: requested, now: asked_at) {
-    identical(requested, wanted) and last Clock.monotonic returned time and time == asked_at
-  }
-
+fn measure(
+  edit connection: Connection,
+  wanted: Setup,
+  series: Series,
+  edit last_ticket: Ticket?,
+) -> Text {
   // A script looks at no ticket but its own, and clears it once it's answered.
   claim before Bench.answer_for(_, ticket) { is_own(ticket) }
   claim if succeeds {
@@ -236,23 +269,65 @@ fn measure(edit connection: Connection, wanted: Setup, edit last_ticket: Ticket?
 
   claim if succeeds {
     (last describe returned text and text == result)
-      or (Bench.submit failed _ and result.starts_with("error "))
+      or (Bench.submit never returned _ and result.starts_with("error "))
+  }
+
+  purpose: Purpose = match series {
+    :released => :measure
+    :refused => return describe_refusal(:not_held)
+    :granted(held) => :measure_in(held.ticket)
+  }
+
+  place = join_line(wanted, purpose, edit last_ticket) catch refusal {
+    return describe_refusal(refusal)
+  }
+
+  describe(await_answer(edit connection, place))
+}
+
+fn hold(
+  edit connection: Connection,
+  wanted: Setup,
+  length: Duration,
+  max_hold: Duration,
+  edit series: Series,
+  edit last_ticket: Ticket?,
+) -> Text {
+  if series is :granted(held) and is_holding(held) { return "error already-held" }
+  series = :refused
+  if length > max_hold { return "error hold-too-long" }
+  place = join_line(wanted, :hold(length), edit last_ticket) catch refusal {
+    return describe_refusal(refusal)
+  }
+
+  answer = await_answer(edit connection, place)
+  if answer is :served(:ready) { series = :granted(place) }
+  describe(answer)
+}
+
+fn is_holding(place: Place) -> Bool {
+  shared_state.read(Shared, state => state.is_held_by(place.ticket, Clock.monotonic()))
+}
+
+spec fn is_own(ticket: Ticket) -> Bool { last Bench.submit returned own and own == ticket }
+
+fn join_line(wanted: Setup, purpose: Purpose, edit last_ticket: Ticket?) -> Place {
+  claim before Bench.submit(wanted: requested, now: asked_at) {
+    identical(requested, wanted) and last Clock.monotonic returned time and time == asked_at
   }
 
   ticket = shared_state.change(
     Shared,
-    (state, tx) => state.submit(edit tx, wanted, last_ticket, Clock.monotonic()),
-  ) catch refusal {
-    return match refusal {
-      :no_instrument => "error no-instrument"
-      :unfit(problem) => "error {problem.describe()}"
-    }
-  }
-
-  place = Place { ticket }
+    (state, tx) => state.submit(edit tx, wanted, purpose, last_ticket, Clock.monotonic()),
+  )
   last_ticket = ticket
+  Place { ticket }
+}
+
+fn await_answer(edit connection: Connection, place: Place) -> Answer {
+  ticket = place.ticket
   loop {
-    if find_answer(place.ticket) is some(answer) { return describe(answer) }
+    if find_answer(ticket) is some(answer) { return answer }
 
     // A script that has closed its sending side may still be reading, so it keeps its place.
     _ = connection.wait_for(answered.derive(ticket), forever, () => find_answer(ticket) is not none)
@@ -266,6 +341,8 @@ fn find_answer(ticket: Ticket) -> Answer? {
 fn describe(answer: Answer) -> Text {
   claim if answer is :served(:measured(:reading(text))) {
     result == "reading {text}"
+  } else if answer is :served(:ready) {
+    result == "held"
   } else {
     result.starts_with("error ")
   }
@@ -273,11 +350,21 @@ fn describe(answer: Answer) -> Text {
   match answer {
     :served(:measured(:reading(text))) => "reading {text}"
     :served(:measured(:failed(reason))) => "error failed {reason}".trim_end()
+    :served(:ready) => "held"
     :served(:rejected(step, reason)) => {
       "error rejected {step.setting}={step.value} {reason}".trim_end()
     }
     :no_route(:unreachable) => "error unreachable"
     :no_route(:too_hard) => "error too-hard"
     :instrument_lost => "error instrument-lost"
+    :not_held => "error not-held"
+  }
+}
+
+fn describe_refusal(refusal: Refusal) -> Text {
+  match refusal {
+    :not_held => "error not-held"
+    :no_instrument => "error no-instrument"
+    :unfit(problem) => "error {problem.describe()}"
   }
 }

@@ -3,7 +3,7 @@ import cores
 import shared_state
 import tasks
 import server/listener { Connection, EndReason }
-import ./bench { Answer, Bench, Request, Shared, Ticket, request_added }
+import ./bench { Answer, Bench, Hold, Request, Shared, Ticket, work_changed }
 import ./link { Broken, Link, check_silence }
 import ./meter { Meter, Outcome }
 import ./route { Route }
@@ -99,7 +99,18 @@ pub fn serve(edit connection: Connection, edit meter: Meter, timing: Timing) {
       continue
     }
 
-    (line, newest) = shared_state.read(Shared, state => (state.line(), state.last_ticket))
+    (line, newest, hold) =
+      shared_state.read(Shared, state => (state.line(), state.last_ticket, state.hold))
+    if hold is some(current) {
+      if line.first_where(waiting => waiting.purpose is :measure_in(_)) is some(request) {
+        measure_for_holder(edit meter, edit link, edit connection, request, current)
+      } else {
+        await_holder(edit connection, newest, current, until_ping)
+      }
+
+      continue
+    }
+
     if line.is_empty() {
       await_request(edit connection, newest, until_ping)
       continue
@@ -129,9 +140,45 @@ pub fn serve(edit connection: Connection, edit meter: Meter, timing: Timing) {
       line[..plan.index],
       timing.max_wait,
     )
+    if outcome is :ready { begin_hold(edit connection, request.ticket) }
     answer(request.ticket, :served(outcome))
     last_turn = LastTurn { ticket: request.ticket, ended_at: Clock.monotonic() }
   }
+}
+
+fn begin_hold(edit connection: Connection, ticket: Ticket) {
+  check_silence(edit connection)  // If nothing had to change, a hang-up hasn't been noticed yet.
+  shared_state.change(Shared, (state, _) => state.begin_hold(ticket, Clock.monotonic()))
+}
+
+fn end_hold(hold: Hold) {
+  shared_state.change(Shared, (state, tx) => state.end_hold(edit tx, hold.ticket))
+}
+
+// Waits as `await_request` does, but only while the hold lasts, and ends it if its time is up.
+fn await_holder(edit connection: Connection, newest: Ticket, hold: Hold, timeout: Duration) {
+  time_left = max(hold.ends_at - Clock.monotonic(), 0s)
+  await_work(edit connection, newest, hold, min(time_left, timeout))
+  if Clock.monotonic() >= hold.ends_at { end_hold(hold) }
+}
+
+fn measure_for_holder(
+  edit meter: Meter,
+  edit link: Link,
+  edit connection: Connection,
+  request: Request,
+  hold: Hold,
+) {
+  check_silence(edit connection)
+  if Clock.monotonic() >= hold.ends_at { return end_hold(hold) }
+  way = run_search(
+    () => route.plan(meter.catalog, meter.position, request.wanted)
+  ) catch NoRoute(why) {
+    return answer(request.ticket, :no_route(why))
+  }
+
+  outcome = take_turn(edit meter, edit link, edit connection, way, request, [], 0s)
+  answer(request.ticket, :served(outcome))
 }
 
 // If the instrument rejects a value that was only a detour, there may be another way around.
@@ -161,7 +208,11 @@ fn take_turn(
   wanted = request.wanted
   var steps = copy first_route.steps, avoid = List<Choice>()
   loop {
-    outcome = meter.measure_in(edit link, edit connection, steps, wanted)
+    outcome = match request.purpose {
+      :hold(_) => meter.set_up(edit link, edit connection, steps, wanted)
+      :measure | :measure_in(_) => meter.measure_in(edit link, edit connection, steps, wanted)
+    }
+
     :rejected(step, _) = outcome else return outcome
     avoid.push(step)
     if wanted[step.setting] == step.value or avoid.size == max_routes_per_turn { return outcome }
@@ -179,11 +230,15 @@ fn take_turn(
 
 // Waits for a request that's later than `newest`, for up to `timeout`.
 fn await_request(edit connection: Connection, newest: Ticket, timeout: Duration) {
+  await_work(edit connection, newest, none, timeout)
+}
+
+fn await_work(edit connection: Connection, newest: Ticket, hold: Hold?, timeout: Duration) {
   connection.mark_idle()
   event = connection.wait_for_input_or(
-    request_added,
+    work_changed,
     timeout,
-    () => shared_state.read(Shared, state => state.last_ticket > newest),
+    () => shared_state.read(Shared, state => state.last_ticket > newest or state.hold != hold),
   )
 
   if event is :input { fail Broken.bad_reply }  // The instrument only speaks when it's spoken to.
