@@ -587,8 +587,8 @@ test "twelve scripts go closest first, or in order of arrival once they're overd
   })
 }
 
-// Bob asks before Cy, whose setup is closer by way of the gate. The other way is by the lamp.
-fn pass_bob_by_the_gate(lamp_time: Duration) {
+// x and y change quickly by way of the gate. The other way is by the lamp.
+fn dial_in_with_lamp(lamp_time: Duration) {
   dial_in(
     """
       setting x 1 a b
@@ -601,6 +601,11 @@ fn pass_bob_by_the_gate(lamp_time: Duration) {
       """,
     "x=a y=a z=a gate=open lamp=on",
   )
+}
+
+// Bob asks before Cy, whose setup is closer by way of the gate.
+fn pass_bob_by_the_gate(lamp_time: Duration) {
+  dial_in_with_lamp(lamp_time)
   expect post("ann", "measure\n") == ""
   expect post("bob", "set z=b\nmeasure\n") == "ok\n"
   expect post("cy", "set x=b y=b\nmeasure\n") == "ok\n"
@@ -805,6 +810,48 @@ test "a hold doesn't outlast the instrument's connection" with scenarios {
     expect send("ann", "measure\n") == "error not-held\n"
     expect send("ann", "hold 1000\nmeasure\n") == "held\n"
     expect_measured("ann", 2)
+  })
+}
+
+test "a measurement whose changes don't fit ends the hold, and none of them is made"
+    with scenarios {
+  with_relay(() => {
+    dial_in_demo()
+    expect send("ann", "hold {each(900, 1000)}\nset filter=dark\nmeasure\n")
+      == "held\nok\nerror not-held\n"
+    expect post("bob", "measure\n") == ""
+    expect_measured("bob", 1)
+    expect send("ann", "reset\nmeasure\n") == "ok\nerror not-held\n"
+  })
+}
+
+test "a measurement that's under way when the time is up is finished" with scenarios {
+  with_relay(() => {
+    dial_in_demo()
+    expect send("ann", "hold 1010\nset filter=dark\nmeasure\nmeasure\n") == "held\nok\n"
+    expect post("bob", "set filter=dark\nmeasure\n") == "ok\n"
+    expect receive("meter") == "set 1 filter=dark\n"
+    wait(2s)
+    expect send("meter", "ok 1\n") == "measure 2\n"
+    expect send("meter", "reading 2 for ann\n") == "measure 3\n"
+    expect receive("ann") == "reading for ann\nerror not-held\n"
+    expect send("meter", "reading 3 for bob\n") == ""
+    expect receive("bob") == "reading for bob\n"
+  })
+}
+
+// Bob is past his limit, which has no say in this.
+test "a holder takes another route only if it fits, and holds on either way" with scenarios {
+  (lamp_time, next_command, answers) =
+    each([(4s, "set 2 lamp=off\n", ""), (4.9s, "measure 2\n", "error rejected gate=shut\nok\n")])
+  with_options("--max-wait 0s", () => {
+    dial_in_with_lamp(lamp_time)
+    expect send("ann", "hold 10000\n") == "held\n"
+    expect post("bob", "set z=b\nmeasure\n") == "ok\n"
+    expect post("ann", "set x=b y=b\nmeasure\nreset\nmeasure\n") == "ok\n"
+    expect receive("meter") == "set 1 gate=shut\n"
+    expect send("meter", "rejected 1\n") == next_command
+    expect receive("ann") == answers
   })
 }
 

@@ -1,5 +1,5 @@
 // Decides whose turn is next. Every `line` here has the oldest request first.
-import ./bench { Request, Ticket }
+import ./bench { Hold, Request, Ticket }
 import ./catalog { Catalog }
 import ./route { Route }
 import ./search { NoRoute }
@@ -74,6 +74,9 @@ pub fn choose(line: [Request], favorite: Plan, now: MonotonicTime, max_wait: Dur
 pub fn may_pass(passed: [Request], way: Route, now: MonotonicTime, max_wait: Duration) -> Bool {
   passed.all(request => now - request.asked_at + way.time < max_wait)
 }
+
+// Whether the changes of `way` would be over before the time of `hold` is up.
+pub fn fits(way: Route, hold: Hold, now: MonotonicTime) -> Bool { way.time < hold.ends_at - now }
 
 pub data LastTurn { ticket: Ticket, ended_at: MonotonicTime }
 

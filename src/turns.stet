@@ -38,7 +38,7 @@ pub fn serve(edit connection: Connection, edit meter: Meter, timing: Timing) {
   }
 
   // Once a request has waited for the limit, no later one is given a turn.
-  claim never uses Meter.measure_in except [take_turn]
+  claim never uses Meter.measure_in except [take_turn, measure_for_holder]
   claim before take_turn(request: served) {
     last Bench.line returned requests
       and last schedule.choose(now: now) returned _
@@ -162,6 +162,7 @@ fn await_holder(edit connection: Connection, newest: Ticket, hold: Hold, timeout
   if Clock.monotonic() >= hold.ends_at { end_hold(hold) }
 }
 
+// If the measurement doesn't fit, it ends the hold, and that answers it.
 fn measure_for_holder(
   edit meter: Meter,
   edit link: Link,
@@ -177,11 +178,11 @@ fn measure_for_holder(
     return answer(request.ticket, :no_route(why))
   }
 
-  outcome = take_turn(edit meter, edit link, edit connection, way, request, [], 0s)
+  if not schedule.fits(way, hold, Clock.monotonic()) { return end_hold(hold) }
+  outcome = carry_out(edit meter, edit link, edit connection, way, request, :within(hold))
   answer(request.ticket, :served(outcome))
 }
 
-// If the instrument rejects a value that was only a detour, there may be another way around.
 fn take_turn(
   edit meter: Meter,
   edit link: Link,
@@ -191,18 +192,46 @@ fn take_turn(
   passed: [Request],
   max_wait: Duration,
 ) -> Outcome {
+  carry_out(
+    edit meter,
+    edit link,
+    edit connection,
+    first_route,
+    request,
+    :passing(passed, max_wait),
+  )
+}
+
+// What leaves a request only so much time: the older ones that it passes, or the hold that it's in.
+type Limit = passing([Request], max_wait: Duration) | within(Hold)
+
+// If the instrument rejects a value that was only a detour, there may be another way around.
+fn carry_out(
+  edit meter: Meter,
+  edit link: Link,
+  edit connection: Connection,
+  first_route: Route,
+  request: Request,
+  limit: Limit,
+) -> Outcome {
   // A measurement is the one that was just taken, in this request's setup.
   claim if succeeds and result is :measured(taken) {
     last Meter.measure(used) returned reply and reply == taken and used.position == request.wanted
   }
 
-  // Another route is only taken if it would be over within the limit of everyone who was passed.
-  claim before Meter.measure_in(steps: taken) {
-    Meter.measure_in never returned _
+  // Another route is only taken if it would be over within the limit of everyone who was passed,
+  // or within the hold.
+  claim before Meter.set_up(steps: taken) {
+    Meter.set_up never returned _
       or (last run_search<Route> returned other
         and other.steps == taken
         and last Clock.monotonic returned now
-        and every waiting in passed { now - waiting.asked_at + other.time < max_wait })
+        and match limit {
+          :passing(passed, max_wait) => every waiting in passed {
+            now - waiting.asked_at + other.time < max_wait
+          }
+          :within(hold) => other.time < hold.ends_at - now
+        })
   }
 
   wanted = request.wanted
@@ -223,7 +252,12 @@ fn take_turn(
       return outcome
     }
 
-    if not schedule.may_pass(passed, other, Clock.monotonic(), max_wait) { return outcome }
+    is_in_time = match limit {
+      :passing(passed, max_wait) => schedule.may_pass(passed, other, Clock.monotonic(), max_wait)
+      :within(hold) => schedule.fits(other, hold, Clock.monotonic())
+    }
+
+    if not is_in_time { return outcome }
     steps = other.steps
   }
 }
