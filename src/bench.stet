@@ -15,8 +15,10 @@ pub const answered = tasks.Notify.new()      // Derive from it with a ticket.
 // Tickets count up, and are never used again, so an answer can't reach the wrong script.
 pub type Ticket = Int
 
+pub type HoldLength = Duration where it > 0s
+
 // A hold is known by the ticket of the request for it. A measurement in one is part of its turn.
-pub type Purpose = measure | hold(length: Duration) | measure_in(hold: Ticket)
+pub type Purpose = measure | hold(HoldLength) | measure_in(hold: Ticket)
 
 pub data Request {
   ticket: Ticket,
@@ -24,6 +26,14 @@ pub data Request {
   asked_at: MonotonicTime,
   purpose: Purpose = :measure,
   follows: Ticket? = none,  // The same script's previous request.
+}
+
+// How long this keeps the instrument once it's set up, as far as that's known beforehand.
+pub fn Request.hold_time(self) -> Duration {
+  match @purpose {
+    :hold(length) => length
+    :measure | :measure_in(_) => 0s
+  }
 }
 
 pub type Answer = served(Outcome) | no_route(NoRoute) | instrument_lost | not_held

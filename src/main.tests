@@ -604,11 +604,11 @@ fn dial_in_with_lamp(lamp_time: Duration) {
 }
 
 // Bob asks before Cy, whose setup is closer by way of the gate.
-fn pass_bob_by_the_gate(lamp_time: Duration) {
+fn pass_bob_by_the_gate(lamp_time: Duration, request: Str = "measure") {
   dial_in_with_lamp(lamp_time)
   expect post("ann", "measure\n") == ""
   expect post("bob", "set z=b\nmeasure\n") == "ok\n"
-  expect post("cy", "set x=b y=b\nmeasure\n") == "ok\n"
+  expect post("cy", "set x=b y=b\n{request}\n") == "ok\n"
   expect receive("meter") == "measure 1\n"
   expect send("meter", "reading 1 5\n") == "set 2 gate=shut\n"
 }
@@ -852,6 +852,69 @@ test "a holder takes another route only if it fits, and holds on either way" wit
     expect receive("meter") == "set 1 gate=shut\n"
     expect send("meter", "rejected 1\n") == next_command
     expect receive("ann") == answers
+  })
+}
+
+// Cy holds the instrument while Bob asks for the dark filter, and then Ann for a hold.
+fn ask_for_hold_behind_bob(ms: Int) {
+  dial_in_demo()
+  expect send("cy", "hold 9000\n") == "held\n"
+  expect post("bob", "set filter=dark\nmeasure\n") == "ok\n"
+  expect post("ann", "hold {ms}\n") == ""
+  expect post("cy", "release\n") == "ok\n"
+}
+
+test "a short hold passes an older request that's farther" with scenarios {
+  with_options("--max-wait 3s", () => {
+    ask_for_hold_behind_bob(500)
+    expect post("ann", "") == "held\n"
+    expect post("meter", "") == ""
+    expect receive("meter") == "set 1 filter=dark\n"
+  })
+}
+
+test "a long hold waits for an older request, and its time counts from its own turn"
+    with scenarios {
+  with_options("--max-wait 3s", () => {
+    ask_for_hold_behind_bob(5000)
+    expect post("meter", "") == "set 1 filter=dark\n"
+    expect post("meter", "ok 1\n") == "measure 2\n"
+    expect send("meter", "reading 2 0 lux\n") == "set 3 filter=clear\n"
+    expect receive("bob") == "reading 0 lux\n"
+    wait(6s)
+    expect receive("ann") == ""
+    expect send("meter", "ok 3\n") == ""
+    expect receive("ann") == "held\n"
+    wait(3.8s)
+    expect post("ann", "measure\n") == ""
+    expect_measured("ann", 4)
+  })
+}
+
+test "a hold that passed someone takes another route only if all of it is within their limit"
+    with scenarios {
+  (ms, next_command, answer) = each([
+    (1000, "set 3 lamp=off\n", ""),
+    (2000, "set 3 z=b\n", "error rejected gate=shut\nerror not-held\n"),
+  ])
+  with_relay(() => {
+    pass_bob_by_the_gate(4s, "hold {ms}\nmeasure")
+    expect send("meter", "rejected 2\n") == next_command
+    expect receive("cy") == answer
+  })
+}
+
+test "no pause follows a hold, however it ends" with scenarios {
+  (ending, reply) = each([("release\n", "ok\n"), ("", "")])
+  with_options("--linger 1m", () => {
+    dial_in("setting lamp 60000 off on", "lamp=off")
+    expect send("ann", "measure\nhold 1000\nmeasure\n") == ""
+    expect post("bob", "set lamp=on\nmeasure\n") == "ok\n"
+    expect receive("meter") == "measure 1\n"
+    expect send("meter", "reading 1 5\n") == "measure 2\n"
+    expect post("meter", "reading 2 5\n") == ""
+    expect post("ann", ending) == "reading 5\nheld\nreading 5\n{reply}"
+    expect receive("meter") == "set 3 lamp=on\n"
   })
 }
 

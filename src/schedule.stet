@@ -38,25 +38,39 @@ pub fn time_left(line: [Request], now: MonotonicTime, max_wait: Duration) -> Dur
   max(time, 0s)
 }
 
-// Returns the plan that takes the least time, and on a tie the oldest request's.
-pub fn closest(rules: Catalog, position: Setup, line: [Request]) -> Plan fails Unroutable {
+// Returns the plan that takes the least time, and on a tie the oldest request's. It leaves out
+// holds that can't pass the oldest request, which has `time_left` until its limit.
+pub fn closest(rules: Catalog, position: Setup, line: [Request], time_left: Duration) -> Plan
+    fails Unroutable {
   require line.size > 0
 
   estimates = List
     .filled_by(line.size, index => (route.least_time(rules, position, line[index].wanted), index))
+    .filter(((least_time, index)) => not must_wait(line, index, least_time, time_left))
     .sorted()
-  var best = plan_for(rules, position, line, estimates[0].1)
-  for (least_time, index) in estimates[1..].first_items(max_routes_compared - 1) {
-    if (least_time, index) > (best.route.time, best.index) { break }
+  var best: Plan? = none
+  for (least_time, index) in estimates.first_items(max_routes_compared) {
+    if not is_closer(least_time, index, best) { break }
     other = plan_for(rules, position, line, index)
-    if (other.route.time, index) < (best.route.time, best.index) { best = other }
+    if must_wait(line, index, other.route.time, time_left) { continue }
+    if is_closer(other.route.time, index, best) { best = other }
   }
 
-  best
+  best else plan_for(rules, position, line, 0)
 }
 
-// Returns the index of the request to serve. That's the favorite, if its changes would be over
-// before anyone that it passes has waited for `max_wait`. Otherwise it's the oldest.
+fn is_closer(time: Duration, index: Int, best: Plan?) -> Bool {
+  best.map(plan => (time, index) < (plan.route.time, plan.index)) else true
+}
+
+// If the closest measurement can't pass the oldest request, then nothing can. But a hold may be too
+// long to pass where a farther request isn't.
+fn must_wait(line: [Request], index: Int, change_time: Duration, time_left: Duration) -> Bool {
+  index > 0 and line[index].purpose is :hold(length) and change_time + length >= time_left
+}
+
+// Returns the index of the request to serve. That's the favorite, if its changes and any hold would
+// be over before anyone that it passes has waited for `max_wait`. Otherwise it's the oldest.
 pub fn choose(line: [Request], favorite: Plan, now: MonotonicTime, max_wait: Duration) -> Int {
   require 0 <= favorite.index < line.size
 
@@ -64,15 +78,38 @@ pub fn choose(line: [Request], favorite: Plan, now: MonotonicTime, max_wait: Dur
   claim every passed in line[..result] { now - passed.asked_at < max_wait }
   claim result == favorite.index or result == 0
   claim (result == favorite.index) == every passed in line[..favorite.index] {
-    now - passed.asked_at + favorite.route.time < max_wait
+    is_over_in_time(line[favorite.index], favorite.route, now - passed.asked_at, max_wait)
   }
 
-  if may_pass(line[..favorite.index], favorite.route, now, max_wait) { favorite.index } else { 0 }
+  passed = line[..favorite.index]
+  if may_pass(passed, line[favorite.index], favorite.route, now, max_wait) {
+    favorite.index
+  } else {
+    0
+  }
 }
 
-// Whether the changes of `way` would be over before any of `passed` has waited for `max_wait`.
-pub fn may_pass(passed: [Request], way: Route, now: MonotonicTime, max_wait: Duration) -> Bool {
-  passed.all(request => now - request.asked_at + way.time < max_wait)
+// Whether a turn's changes, and all of its hold if it is one, would be over before a request that
+// has `waited` so long reaches the limit.
+pub spec fn is_over_in_time(
+  turn: Request,
+  way: Route,
+  waited: Duration,
+  max_wait: Duration,
+) -> Bool {
+  waited + way.time < max_wait
+    and if turn.purpose is :hold(length) { waited + way.time + length < max_wait }
+}
+
+// Whether a turn by `way` would be over before any of `passed` has waited for `max_wait`.
+pub fn may_pass(
+  passed: [Request],
+  turn: Request,
+  way: Route,
+  now: MonotonicTime,
+  max_wait: Duration,
+) -> Bool {
+  passed.all(request => now - request.asked_at + way.time + turn.hold_time() < max_wait)
 }
 
 // Whether the changes of `way` would be over before the time of `hold` is up.

@@ -11,8 +11,9 @@ const lines = """
   forbid lamp=on detector=b mode=a
   """
 
-// Each request is a setup and how long it has waited, with a limit of 10 s.
-fn next_of(requests: [(Text, Duration)]) -> Int {
+// Each request is a setup and how long it has waited, with a limit of 10 s. Some may be holds,
+// which are given by their place in line.
+fn next_of(requests: [(Text, Duration)], holds: [(Int, Duration)] = []) -> Int {
   rules = catalog_of(lines)
   now = Clock.monotonic()
   var position = Setup(), line = List<Request>()
@@ -23,7 +24,9 @@ fn next_of(requests: [(Text, Duration)]) -> Int {
     line.push(Request { ticket, wanted: Frozen.of(wanted), asked_at: now - waited })
   }
 
-  choose(line, closest(rules, position, line), now, 10s)
+  for (index, length) in holds { line[index].purpose = :hold(length) }
+
+  choose(line, closest(rules, position, line, time_left(line, now, 10s)), now, 10s)
 }
 
 test "the closest setup goes first, and on a tie the oldest" {
@@ -59,6 +62,29 @@ test "nobody is passed by a turn whose changes would run up to their limit" {
   expect next_of([("lamp=off", 9999ms), ("", 0s)]) == 1
   expect next_of([("lamp=off", 10s), ("", 0s)]) == 0
   expect next_of([("lamp=off", 1000h), ("range=low", 1000h), ("", 0s)]) == 0
+}
+
+test "a hold is as close as its setup, but only passes if all of it would be over in time" {
+  line: List<(Text, Duration)> = [("lamp=off", 3s), ("range=low", 0s)]
+  expect next_of(line, [(1, 6799ms)]) == 1
+  expect next_of(line, [(1, 6800ms)]) == 0
+  expect next_of(line, [(1, forever)]) == 0
+  expect next_of([("lamp=off", 3s), ("range=low", 2s), ("", 1s)], [(2, 6s)]) == 2
+  expect next_of([("", 3s), ("range=low", 0s)], [(0, 1h)]) == 0
+}
+
+test "holds that are too long to pass don't keep a close setup from passing" {
+  count = each(1, 20)
+  line: List<(Text, Duration)> = [("lamp=off", 1s)]
+  holds = List.filled_by(count, i => (i + 1, 1m))
+  expect next_of(line + List.filled(count, ("", 1s)) + [("range=low", 0s)], holds) == count + 1
+}
+
+test "a hold's detours count against it" {
+  looks_close = ("detector=b mode=b", 0s)  // It takes 8020 ms.
+  line: List<(Text, Duration)> = [("lamp=off detector=b mode=b range=low", 1s)]
+  expect next_of(line + List.filled(8, looks_close), List.filled_by(8, i => (i + 1, 1s))) == 0
+  expect next_of(line + [looks_close, ("range=low", 0s)], [(1, 1s)]) == 2
 }
 
 // One request is in line, and ticket 1 has just been served. The linger is 100 ms.

@@ -3,7 +3,7 @@
 import shared_state
 import tasks
 import server/listener { Connection }
-import ./bench { Answer, Bench, Purpose, Refusal, Shared, Ticket, answered }
+import ./bench { Answer, Bench, HoldLength, Purpose, Refusal, Shared, Ticket, answered }
 import ./catalog { Catalog }
 import ./setup { Setup, max_settings }
 
@@ -19,7 +19,7 @@ pub const options: listener.Options = listener.Options {
   limits: tasks.Limits { cpu: :per_slice(10s), memory: 8 << 20 },
 }
 
-type Command = set(Setup) | reset | show | show_table | measure | hold(Duration) | release
+type Command = set(Setup) | reset | show | show_table | measure | hold(HoldLength) | release
 
 fn parse_command(line: [u8]) -> Command? {
   words = (try line.utf8()).words().list()
@@ -36,9 +36,8 @@ fn parse_command(line: [u8]) -> Command? {
 }
 
 // A number that's too large to store is still a length, and is refused as too long.
-fn parse_length(text: Str) -> Duration? {
-  ms = try text.parse_size_clamped()
-  if ms >= 1 { Duration.from_ms(ms) } else { none }
+fn parse_length(text: Str) -> HoldLength? {
+  HoldLength.of(Duration.from_ms(try text.parse_size_clamped()))
 }
 
 // The value in the latest `set` that named this setting, unless a `reset` has come since.
@@ -288,7 +287,7 @@ fn measure(
 fn hold(
   edit connection: Connection,
   wanted: Setup,
-  length: Duration,
+  length: HoldLength,
   max_hold: Duration,
   edit series: Series,
   edit last_ticket: Ticket?,

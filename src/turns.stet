@@ -142,7 +142,11 @@ pub fn serve(edit connection: Connection, edit meter: Meter, timing: Timing) {
     )
     if outcome is :ready { begin_hold(edit connection, request.ticket) }
     answer(request.ticket, :served(outcome))
-    last_turn = LastTurn { ticket: request.ticket, ended_at: Clock.monotonic() }
+    last_turn = if request.purpose is :hold(_) {
+      none  // No pause follows a hold.
+    } else {
+      LastTurn { ticket: request.ticket, ended_at: Clock.monotonic() }
+    }
   }
 }
 
@@ -228,7 +232,7 @@ fn carry_out(
         and last Clock.monotonic returned now
         and match limit {
           :passing(passed, max_wait) => every waiting in passed {
-            now - waiting.asked_at + other.time < max_wait
+            schedule.is_over_in_time(request, other, now - waiting.asked_at, max_wait)
           }
           :within(hold) => other.time < hold.ends_at - now
         })
@@ -253,7 +257,8 @@ fn carry_out(
     }
 
     is_in_time = match limit {
-      :passing(passed, max_wait) => schedule.may_pass(passed, other, Clock.monotonic(), max_wait)
+      :passing(passed, max_wait) =>
+        schedule.may_pass(passed, request, other, Clock.monotonic(), max_wait)
       :within(hold) => schedule.fits(other, hold, Clock.monotonic())
     }
 
@@ -307,7 +312,7 @@ fn find_closest(meter: Meter, line: [Request], time_limit: Duration) -> Plan? {
   if time_limit <= 0s { return none }
   tasks.limit_waits(
     time_limit,
-    () => run_search(() => schedule.closest(meter.catalog, meter.position, line)),
+    () => run_search(() => schedule.closest(meter.catalog, meter.position, line, time_limit)),
   ) catch EndReason.draining {
     return none
   }
