@@ -918,6 +918,154 @@ test "no pause follows a hold, however it ends" with scenarios {
   })
 }
 
+test "a hold can get a measurement's errors, and then its series is refused" with scenarios {
+  with_relay(() => {
+    expect send("ann", "release\nhold 60001\nhold 5\nmeasure\nrelease\nmeasure\n")
+      == "ok\nerror hold-too-long\nerror no-instrument\nerror not-held\nok\nerror no-instrument\n"
+    dial_in(stuck_table, "x=a y=a lamp=off")
+    for (change, reply, problem) in [
+      ("x=c", "warning unknown-value x=c", "unknown-value x=c"),
+      ("x=b", "warning forbidden x=b y=a", "forbidden x=b y=a"),
+      ("y=b", "ok", "unreachable"),
+    ] {
+      expect send("ann", "release\nset {change}\nhold 5000\nmeasure\n")
+        == "ok\n{reply}\nerror {problem}\nerror not-held\n"
+    }
+
+    expect send("bob", "set lamp=on\nhold 5000\nmeasure\nhold 5000\nmeasure\n") == "ok\n"
+    expect receive("meter") == "set 1 lamp=on\n"
+    expect send("meter", "rejected 1\n") == "set 2 lamp=on\n"
+    hang_up()
+    expect receive("bob")
+      == "error rejected lamp=on\nerror not-held\nerror instrument-lost\nerror not-held\n"
+  })
+}
+
+test "a hold outlasts each error of its holder, and others are only kept from the instrument"
+    with scenarios {
+  with_relay(() => {
+    dial_in(stuck_table, "x=a y=a lamp=off")
+    expect send("ann", "hold 9000\n") == "held\n"
+    expect post("cy", "hold 5\n") == ""
+    expect send("ann", "set x=b\nmeasure\nset y=b\nmeasure\nhold 60001\nreset\nmeasure\n") == """
+      warning forbidden x=b y=a
+      error forbidden x=b y=a
+      ok
+      error unreachable
+      error already-held
+      ok
+
+      """
+    expect post("bob", "release\nshow\nset x=b\nmeasure\nhold 5\nmeasure\ntable\n") == """
+      ok
+      setup x=a y=a lamp=off
+      warning forbidden x=b y=a
+      error forbidden x=b y=a
+      error forbidden x=b y=a
+      error not-held
+      table 5
+      {stuck_table}
+
+      """
+    expect receive("meter") == "measure 1\n"
+    expect send("meter", "failed 1 too bright\n") == ""
+    expect send("ann", "measure\n") == "error failed too bright\n"
+    expect_measured("ann", 2)
+    expect receive("cy") == ""
+  })
+}
+
+test "an earlier holder can't end a later hold, or measure in it" with scenarios {
+  with_relay(() => {
+    dial_in_demo()
+    for script in ["ann", "bob"] { expect send(script, "hold 50\n") == "held\n" }
+
+    expect send("cy", "hold 9000\n") == "held\n"
+    expect send("ann", "measure\nrelease\nmeasure\n") == "error not-held\nok\n"
+    close("bob")
+    expect receive("meter") == ""
+    expect post("cy", "measure\n") == ""
+    expect_measured("cy", 1)
+  })
+}
+
+test "a script that's disconnected, or leaves before its turn, holds nothing" with scenarios {
+  with_relay(() => {
+    dial_in_demo()
+    expect send("ann", "hold 9000\n") == "held\n"
+    expect post("bob", "hold 9000\n") == ""
+    expect post("cy", "measure\n") == ""
+    close("bob")
+    expect_goodbye("ann", "release now\n", "error bad-command\n")
+    expect_measured("cy", 1)
+  })
+}
+
+test "a script's defaults are settled by a hold or a release too" with scenarios {
+  with_relay(() => {
+    dial_in("setting units 0 lux watts", "units=lux")
+    _ = send("ann", each("hold 5\n", "hold 60001\n", "release\n"))
+    hang_up()
+    dial_in("setting units 0 watts lux", "units=lux")
+    expect send("ann", "show\n") == "setup units=lux\n"
+  })
+}
+
+test "pings go on through one long hold, or many that change nothing" with scenarios {
+  request = each("hold 60000\n", "release\nhold 60000\n")
+  with_relay(() => {
+    dial_in_demo()
+    _ = tasks.all(
+      () => {
+        for _ in 0..10 {
+          _ = send("ann", request)
+          wait(4s)
+        }
+      },
+      () => answer_steadily(3),
+    )
+  })
+}
+
+test "a hold's time runs out during a ping too" with scenarios {
+  with_relay(() => {
+    dial_in_demo()
+    expect send("ann", "hold 17000\n") == "held\n"
+    expect exchange("meter", "", 16s) == "ping 1\n"
+    is_asked_in_time = each(true, false)
+    if is_asked_in_time { expect post("ann", "measure\nhold 9000\n") == "" }
+    wait(3s)
+    if not is_asked_in_time {
+      expect post("ann", "measure\nhold 9000\n") == "error not-held\n"
+    }
+
+    expect send("meter", "ok 1\n") == ""
+    expect receive("ann") == if is_asked_in_time { "error not-held\nheld\n" } else { "held\n" }
+  })
+}
+
+test "a holder's measurement is lost with the instrument, and the rest are refused" with scenarios {
+  with_relay(() => {
+    dial_in_demo()
+    expect send("ann", "hold 9000\nmeasure\nmeasure\n") == "held\n"
+    expect post("bob", "hold 9000\n") == ""
+    expect receive("meter") == "measure 1\n"
+    hang_up()
+    expect receive("ann") == "error instrument-lost\nerror not-held\n"
+    expect receive("bob") == "error instrument-lost\n"
+  })
+}
+
+test "an instrument that has spoken out of turn isn't held" with scenarios {
+  with_relay(() => {
+    dial_in_demo()
+    expect post("ann", "set shutter=open\nhold 9000\n") == "ok\n"
+    expect receive("meter") == "set 1 shutter=open\n"
+    expect_goodbye("meter", "ok 1\nknob turned\n", "error bad-reply\n")
+    expect receive("ann") == "error instrument-lost\n"
+  })
+}
+
 // ## A busy laboratory
 
 // The light meter of fixtures.tests, with its rules written out again. Its reading is its settings.
