@@ -83,3 +83,5 @@
 - After a hold that wasn't granted, or that ended without `release`, `measure` gets `error not-held`
   ahead of any other error, until the script sends `release` or is `held` again. One that's waiting
   for its answer when the instrument is lost gets `error instrument-lost`.
+- At SIGTERM, a hold ends at once, though a measurement under way has its three seconds. No hold
+  begins after that, even if its changes are done: it gets `error instrument-lost`.

@@ -9,7 +9,7 @@ import ./setup { Setup }
 
 pub shared port Shared = SharedState<Bench>
 
-pub const work_changed = tasks.Notify.new()  // A request was added, or a hold has ended.
+pub const work_changed = tasks.Notify.new()  // For a new request, and the end of a hold.
 pub const answered = tasks.Notify.new()      // Derive from it with a ticket.
 
 // Tickets count up, and are never used again, so an answer can't reach the wrong script.
@@ -46,6 +46,7 @@ pub type Bench {
   pub readonly catalog: Frozen<Catalog>? = none,  // The table of the instrument that's connected.
   pub readonly last_ticket: Ticket = 0,
   pub readonly hold: Hold? = none,  // It stays here until it's ended, even if its time is up.
+  pub readonly is_stopping: Bool = false,  // The listeners only start to drain a little later.
   waiting: Table<Ticket, Request> = Table(),  // A request stays here during its turn.
   answers: Table<Ticket, Answer> = Table(),
 }
@@ -170,6 +171,11 @@ pub fn Bench.answer(edit self, edit tx: Tx, ticket: Ticket, take answer: Answer)
   tx.wake_all(answered.derive(ticket))
 }
 
+// Whether there's a request that's later than `newest`, or `hold` is over before its time.
+pub fn Bench.has_changed_since(self, newest: Ticket, hold: Hold?) -> Bool {
+  @last_ticket > newest or (hold is not none and (@hold != hold or @is_stopping))
+}
+
 // ## Holds
 
 // Does nothing if the script has left.
@@ -182,7 +188,13 @@ pub fn Bench.begin_hold(edit self, ticket: Ticket, now: MonotonicTime) {
 }
 
 pub fn Bench.is_held_by(self, ticket: Ticket, now: MonotonicTime) -> Bool {
-  @hold is some(current) and current.ticket == ticket and now < current.ends_at
+  not @is_stopping and @hold is some(current) and current.ticket == ticket and now < current.ends_at
+}
+
+// No hold is good after this, though a measurement that's under way can still be finished.
+pub fn Bench.stop(edit self, edit tx: Tx) {
+  @is_stopping = true
+  tx.wake_all(work_changed)
 }
 
 // Does nothing unless `ticket` is that of the present hold.

@@ -38,7 +38,9 @@ pub fn handle_connection(edit connection: listener.Connection, timing: turns.Tim
 }
 
 fn await_shutdown() {
-  if Signal.wait_for_term() is :stop { _ = tasks.sleep(last_turn_time) }
+  if Signal.wait_for_term() is not :stop { return }
+  shared_state.change(Shared, (state, tx) => state.stop(edit tx))
+  _ = tasks.sleep(last_turn_time)
 }
 
 // Reads the table, and holds the instrument's place for as long as `serve` runs.

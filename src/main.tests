@@ -1261,3 +1261,45 @@ test "a shutdown doesn't wait for an idle script or instrument" with scenarios {
     expect checkpoint().at - since.at < 1000
   })
 }
+
+test "a shutdown doesn't wait for a hold" with scenarios {
+  with_relay(() => {
+    dial_in()
+    expect send("ann", "hold 60000\n") == "held\n"
+    expect post("bob", "measure\n") == ""
+    since = checkpoint()
+    send_sigterm()
+    expect since.exit_codes() == [0]
+    expect checkpoint().at - since.at < 1000
+    expect receive("bob") == "error instrument-lost\n"
+  })
+}
+
+test "a shutdown ends a hold after the measurement that's under way" with scenarios {
+  (pace, answer) = each([(1s, "reading 5"), (4s, "error instrument-lost")])
+  with_relay(() => {
+    dial_in()
+    expect send("ann", "hold 60000\nmeasure\nmeasure\n") == "held\n"
+    expect receive("meter") == "measure 1\n"
+    _ = simulate(only: [], () => tasks.all(send_sigterm, () => {
+      wait(pace)
+      post("meter", "reading 1 5\n")
+    }))
+
+    expect receive("ann") == "{answer}\nerror not-held\n"
+  })
+}
+
+test "no hold begins during a shutdown" with scenarios {
+  with_relay(() => {
+    dial_in()
+    expect post("ann", "set units=watts\nhold 60000\nmeasure\n") == "ok\n"
+    expect receive("meter") == "set 1 units=watts\n"
+    _ = tasks.all(send_sigterm, () => {
+      wait(1s)
+      post("meter", "ok 1\n")
+    })
+
+    expect receive("ann") == "error instrument-lost\nerror not-held\n"
+  })
+}

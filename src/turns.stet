@@ -102,6 +102,7 @@ pub fn serve(edit connection: Connection, edit meter: Meter, timing: Timing) {
     (line, newest, hold) =
       shared_state.read(Shared, state => (state.line(), state.last_ticket, state.hold))
     if hold is some(current) {
+      if is_stopping() { return }
       if line.first_where(waiting => waiting.purpose is :measure_in(_)) is some(request) {
         measure_for_holder(edit meter, edit link, edit connection, request, current)
       } else {
@@ -150,8 +151,11 @@ pub fn serve(edit connection: Connection, edit meter: Meter, timing: Timing) {
   }
 }
 
+fn is_stopping() -> Bool { shared_state.read(Shared, state => state.is_stopping) }
+
 fn begin_hold(edit connection: Connection, ticket: Ticket) {
   check_silence(edit connection)  // If nothing had to change, a hang-up hasn't been noticed yet.
+  if is_stopping() { fail EndReason.draining }
   shared_state.change(Shared, (state, _) => state.begin_hold(ticket, Clock.monotonic()))
 }
 
@@ -277,7 +281,7 @@ fn await_work(edit connection: Connection, newest: Ticket, hold: Hold?, timeout:
   event = connection.wait_for_input_or(
     work_changed,
     timeout,
-    () => shared_state.read(Shared, state => state.last_ticket > newest or state.hold != hold),
+    () => shared_state.read(Shared, state => state.has_changed_since(newest, hold)),
   )
 
   if event is :input { fail Broken.bad_reply }  // The instrument only speaks when it's spoken to.
