@@ -1092,9 +1092,10 @@ fn exchange(connection: Str, text: Str, timeout: Duration) -> Text {
 }
 
 // Answers the relay until it falls silent. With `is_flaky`, it rejects some changes, and hangs up
-// during others, which may have been made or not. Returns how often it did either.
-fn play_meter(seed: u64, is_flaky: Bool) -> Int {
-  var meter = PlayedMeter {}, rng = random.new(seed), reply = ""
+// during others, which may have been made or not. Returns how often it did either. With
+// `is_counted`, a reading starts with how many readings and changes came before it.
+fn play_meter(seed: u64, is_flaky: Bool, is_counted: Bool = false) -> Int {
+  var meter = PlayedMeter {}, rng = random.new(seed), reply = "", readings = 0, changes = 0
   for choice in at_rest.words() { meter.turn(choice) }
 
   loop {
@@ -1102,8 +1103,13 @@ fn play_meter(seed: u64, is_flaky: Bool) -> Int {
     match line.trim_prefix("ok\n").words().list() {
       [] if line == "" => return meter.troubles
       [] => reply = ""
-      ["measure", number] => reply = "reading {number} {meter.position()}\n"
+      ["measure", number] => {
+        counts = if is_counted { "{readings} {changes} " } else { "" }
+        reply = "reading {number} {counts}{meter.position()}\n"
+        readings += 1
+      }
       ["set", number, choice] => {
+        changes += 1
         luck = if is_flaky { rng.below(12) } else { 11 }
         if luck < 4 { meter.troubles += 1 }
         if luck >= 3 { meter.turn(choice) }
@@ -1190,6 +1196,90 @@ test "a script is served at its limit, though closer ones keep the instrument bu
         expect 10_000 <= checkpoint().at - since.at <= 11_000
       },
     )
+  })
+}
+
+// Takes four readings in a hold, two in each of two setups, and returns how many it got.
+fn play_series(name: Str, first_setup: Int, ms: Int) -> Int {
+  _ = exchange(name, "set {setups[first_setup % setups.size]}\n", 1s)
+  loop {
+    match exchange(name, "hold {ms}\n", 5m).words().list() {
+      ["held"] => break
+      ["error", "rejected", _] | ["error", "instrument-lost" | "no-instrument"] => {
+        expect exchange(name, "measure\n", 1s) == "error not-held\n"
+      }
+      words => panic("not an answer to a hold: {words}")
+    }
+  }
+
+  var previous: (Int, Int, Text)? = none, count = 0, is_over = false
+  for i in 0..4 {
+    wanted = setups[(first_setup + i / 2) % setups.size]
+    if i == 2 { _ = exchange(name, "set {wanted}\n", 1s) }
+    answer = exchange(name, "measure\n", 2s)  // It doesn't wait for anyone.
+    if is_over { expect answer == "error not-held\n" }
+    words = answer.words().list()
+    match words {
+      ["error", "rejected", _] =>
+        previous = previous.map(((readings, changes, _)) => (readings, changes, ""))
+      ["error", "instrument-lost" | "not-held"] => is_over = true
+      _ => {
+        expect words[0] == "reading" and words[3..].join(" ") == wanted
+        readings = words[1].to_int() else panic("no count")
+        changes = words[2].to_int() else panic("no count")
+        if previous is some((readings_before, changes_before, setup_before)) {
+          expect readings == readings_before + 1
+          if setup_before == wanted { expect changes == changes_before }
+        }
+
+        previous = (readings, changes, wanted)
+        count += 1
+      }
+    }
+  }
+
+  expect exchange(name, "release\n", 1s) == "ok\n"
+  count
+}
+
+// Keeps the line full of plain measurements, in setups that a holder also uses.
+fn play_bystander(count: Int) {
+  for i in 0..count {
+    _ = exchange("bystander", "set {setups[i % setups.size]}\n", 1s)
+    expect exchange("bystander", "measure\n", 5m) != ""
+  }
+}
+
+test "scripts that hold at once each get a whole series, in any order of tasks" with scenarios {
+  with_options("--max-wait 1s", () => {
+    dial_in()
+    (_, counts, _) = simulate(
+      only: [],
+      () => tasks.all(
+        () => play_meter(0, false, is_counted: true),
+        () => tasks.map_index(3, i => play_series("script-{i}", i, 9000)),
+        () => play_bystander(3),
+      ),
+    )
+    expect counts == [4, 4, 4]
+  })
+}
+
+test "a series that's broken by time, rejections or lost connections always shows it"
+    with scenarios {
+  seed = u64(each(0..10))
+  with_options("--max-wait {each("0s", "10s")}", () => {
+    dial_in()
+    (_, counts, _) = tasks.all(
+      () => play_meter(seed, true, is_counted: true),
+      () => tasks
+        .map_index(4, i => {
+          [1, 300, 1400, 2500, 9000].map(ms => play_series("script-{i}", i + ms / 100, ms))
+        })
+        .flat_map(each_count => each_count),
+      () => play_bystander(12),
+    )
+    expect counts.has(0) and counts.has(2)  // Some were broken at once, and some partway.
   })
 }
 
