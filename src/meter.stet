@@ -34,6 +34,14 @@ pub fn Meter.set_up(
   steps: [Choice],
   wanted: Setup,
 ) -> Outcome {
+  claim if succeeds {
+    result is :rejected(_, _) or (result is :ready and @position == wanted)
+  }
+
+  claim if succeeds and Link.change returned :rejected(_) { result is :rejected(_, _) }
+  claim if succeeds { Link.change never failed }
+  claim never uses Link.measure
+
   for step in steps {
     if @change(edit link, edit connection, step) is :rejected(reason) {
       return :rejected(step, reason)

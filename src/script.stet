@@ -268,7 +268,7 @@ fn measure(
 
   claim if succeeds {
     (last describe returned text and text == result)
-      or (Bench.submit never returned _ and result.starts_with("error "))
+      or ((series is :refused or Bench.submit failed _) and result.starts_with("error "))
   }
 
   purpose: Purpose = match series {

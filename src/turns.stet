@@ -80,12 +80,12 @@ pub fn serve(edit connection: Connection, edit meter: Meter, timing: Timing) {
   }
 
   claim before Bench.line {
-    after take_turn returned _ { Bench.answer called }
+    after carry_out returned _ { Bench.answer called }
   }
 
   claim before Bench.answer(ticket: ticket, answer: given) {
     if given is :served(outcome) {
-      last take_turn(request: served) returned taken
+      last carry_out(request: served) returned taken
         and served.ticket == ticket
         and taken == outcome
     }
@@ -93,6 +93,8 @@ pub fn serve(edit connection: Connection, edit meter: Meter, timing: Timing) {
 
   var link = Link(timing.reply_timeout), last_turn: LastTurn? = none
   while not listener.is_draining() {
+    invariant after carry_out returned _ { Bench.answer called }
+
     until_ping = ping_interval - (Clock.monotonic() - link.idle_since)
     if until_ping <= 0s {
       link.ping(edit connection)
@@ -178,6 +180,11 @@ fn measure_for_holder(
   request: Request,
   hold: Hold,
 ) {
+  claim if succeeds { Link.change never failed }
+  claim if succeeds {
+    after carry_out returned _ { Bench.answer called }
+  }
+
   check_silence(edit connection)
   if Clock.monotonic() >= hold.ends_at { return end_hold(hold) }
   way = run_search(
@@ -222,6 +229,8 @@ fn carry_out(
   request: Request,
   limit: Limit,
 ) -> Outcome {
+  claim if succeeds { Link.change never failed }
+
   // A measurement is the one that was just taken, in this request's setup.
   claim if succeeds and result is :measured(taken) {
     last Meter.measure(used) returned reply and reply == taken and used.position == request.wanted
