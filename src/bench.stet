@@ -61,6 +61,16 @@ pub type Bench {
     if @answers.has(ticket) { ticket <= @last_ticket }
   }
 
+  // A measurement in a hold is only in line while that hold lasts.
+  claim every ticket: Ticket {
+    if @waiting.get(ticket) is some(request) and request.purpose is :measure_in(own) {
+      @hold?.ticket == own
+    }
+  }
+
+  // A hold is never altered or replaced.
+  claim every method { @hold is none or old @hold is none or @hold == old @hold }
+
   // A request never changes, and once it has left the line, its ticket never comes back.
   claim every method {
     @last_ticket >= old @last_ticket and every ticket: Ticket {
@@ -107,7 +117,7 @@ pub fn Bench.attach(edit self, take offered: Frozen<Catalog>) -> Bool {
 
 // No request or hold outlasts the table that it was checked against.
 pub fn Bench.detach(edit self, edit tx: Tx) {
-  claim @catalog is none
+  claim @catalog is none and @hold is none
   claim every ticket: Ticket {
     if (old @waiting).has(ticket) {
       @answer_for(ticket) == :instrument_lost
@@ -117,7 +127,6 @@ pub fn Bench.detach(edit self, edit tx: Tx) {
   }
 
   @catalog = none
-  @hold = none
   tickets = tickets_in(@waiting)
   for done, ticket in tickets {
     invariant every other: Ticket {
@@ -130,6 +139,8 @@ pub fn Bench.detach(edit self, edit tx: Tx) {
 
     @answer(edit tx, ticket, :instrument_lost)
   }
+
+  @hold = none
 }
 
 pub spec fn is_in_order(line: [Request]) -> Bool {
@@ -141,6 +152,10 @@ pub spec fn is_in_order(line: [Request]) -> Bool {
 // The requests that have no answer yet, the oldest first.
 pub fn Bench.line(self) -> List<Request> {
   claim is_in_order(result)
+  claim every request in result {
+    if request.purpose is :measure_in(own) { @hold?.ticket == own }
+  }
+
   claim every request in result { identical(@waiting.get(request.ticket), some(request)) }
   claim every ticket: Ticket {
     if @waiting.has(ticket) {
@@ -163,7 +178,7 @@ fn tickets_in(waiting: Table<Ticket, Request>) -> List<Ticket> {
 // Does nothing if the script has left.
 pub fn Bench.answer(edit self, edit tx: Tx, ticket: Ticket, take answer: Answer) {
   claim if (old @waiting).has(ticket) { @answer_for(ticket) == old answer }
-  claim others_are_same(self, old self, ticket)
+  claim others_are_same(self, old self, ticket) and @hold == old @hold
 
   if not @waiting.has(ticket) { return }
   @waiting.remove(ticket)
@@ -182,6 +197,13 @@ pub fn Bench.has_changed_since(self, newest: Ticket, hold: Hold?) -> Bool {
 pub fn Bench.begin_hold(edit self, ticket: Ticket, now: MonotonicTime) {
   require @hold is none
 
+  // It lasts from now, for as long as was asked.
+  claim if (old @waiting).get(ticket) is some(request) and request.purpose is :hold(length) {
+    @hold == Hold { ticket, ends_at: now + length }
+  } else {
+    @hold is none
+  }
+
   if @waiting.get(ticket)?.purpose is some(:hold(length)) {
     @hold = Hold { ticket, ends_at: now + length }
   }
@@ -197,10 +219,34 @@ pub fn Bench.stop(edit self, edit tx: Tx) {
   tx.wake_all(work_changed)
 }
 
+spec fn is_settled_at(now: Bench, was: Bench, ticket: Ticket) -> Bool {
+  if was.waiting.get(ticket) is some(request) and request.purpose is :measure_in(_) {
+    now.answers.get(ticket) is some(:not_held)
+  } else {
+    is_same_at(now, was, ticket)
+  }
+}
+
 // Does nothing unless `ticket` is that of the present hold.
 pub fn Bench.end_hold(edit self, edit tx: Tx, ticket: Ticket) {
+  claim if (old @hold)?.ticket == ticket { @hold is none } else { identical(self, old self) }
+
+  // A measurement in it is refused, and every other request and answer stays as it was.
+  claim if (old @hold)?.ticket == ticket {
+    every other: Ticket { is_settled_at(self, old self, other) }
+  }
+
   if @hold?.ticket != ticket { return }
-  for other in tickets_in(@waiting) {
+  tickets = tickets_in(@waiting)
+  for done, other in tickets {
+    invariant every any_ticket: Ticket {
+      if tickets[..done].has(any_ticket) {
+        is_settled_at(self, old self, any_ticket)
+      } else {
+        is_same_at(self, old self, any_ticket)
+      }
+    }
+
     if @waiting.get(other)?.purpose is some(:measure_in(_)) { @answer(edit tx, other, :not_held) }
   }
 
@@ -220,7 +266,10 @@ pub fn Bench.submit(
   follows: Ticket?,
   now: MonotonicTime,
 ) -> Ticket fails Refusal {
-  spec is_hold_over = purpose is :measure_in(hold) and not (old self).is_held_by(hold, now)
+  spec is_hold_over = purpose is :measure_in(own)
+    and (old @is_stopping
+      or not (old @hold is some(held) and held.ticket == own and now < held.ends_at))
+  claim if is_hold_over { fails :not_held }
   claim succeeds
     == (not is_hold_over and old @catalog is some(rules) and rules.problem(wanted) is none)
 
@@ -230,6 +279,7 @@ pub fn Bench.submit(
       and others_are_same(self, old self, result)
       and @waiting.get(result) is some(request)
       and request.wanted == wanted
+      and request.purpose == purpose
       and request.asked_at == now
   } else {
     identical(self, old self)

@@ -23,12 +23,17 @@ claim never uses meter.Meter.new except [instrument.read_table]
 
 // Only a script's own connection puts its requests in line, reads their answers or takes them out.
 claim never uses bench.Bench.submit except [script.handle_connection]
-claim never uses bench.Bench.answer_for except [script.await_answer]
+claim never uses bench.Bench.answer_for except [script.measure, script.hold]
 claim never uses bench.Bench.forget except [script.handle_connection]
 
 // An answer comes from the turns, or says that the instrument was lost or the hold has ended.
 claim never uses bench.Bench.answer except [turns.serve, bench.Bench.detach, bench.Bench.end_hold]
 claim never uses meter.Meter.measure_in except [turns.serve]
+
+// Only a turn begins a hold, so none can begin during another's. Its script or the turns end it.
+claim never uses meter.Meter.set_up except [turns.serve]
+claim never uses bench.Bench.begin_hold except [turns.serve]
+claim never uses bench.Bench.end_hold except [turns.serve, script.leave]
 
 data Options is cli.Cli {
   scripts: net.Address,          // where the scripts connect

@@ -66,6 +66,7 @@ pub fn Meter.measure_in(
   }
 
   claim if Link.change returned :rejected(_) { Link.measure never called }
+  claim if succeeds { result is not :ready }
 
   outcome = @set_up(edit link, edit connection, steps, wanted)
   if outcome is not :ready { return outcome }

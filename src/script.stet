@@ -94,6 +94,20 @@ spec fn has_stayed_put(wanted: Setup) -> Bool {
   }
 }
 
+// Whether there has been a `hold`, with no `release` since.
+spec fn is_in_series(commands: [CallOf<parse_command>]) -> Bool {
+  latest = commands.last() else return false
+  match latest.result {
+    some(some(:hold(_))) => true
+    some(some(:release)) => false
+    else => is_in_series(commands[..commands.size - 1])
+  }
+}
+
+spec fn is_own_hold(ticket: Ticket) -> Bool {
+  any Bench.submit(purpose: asked) returned own { asked is :hold(_) and own == ticket }
+}
+
 pub fn handle_connection(edit connection: Connection, max_hold: Duration) {
   // A request has each value that this script last asked for.
   claim before Bench.submit(wanted: requested) { is_as_asked(requested) }
@@ -103,6 +117,15 @@ pub fn handle_connection(edit connection: Connection, max_hold: Duration) {
 
   // From one request to the next, a setting only changes by this script's own command.
   claim before Bench.submit(wanted: requested) { has_stayed_put(requested) }
+
+  // Between a `hold` and a `release`, a measurement is only asked for in this script's own hold.
+  claim before Bench.submit(purpose: purpose) {
+    match purpose {
+      :measure => not is_in_series(parse_command.calls)
+      :measure_in(ticket) => is_in_series(parse_command.calls) and is_own_hold(ticket)
+      :hold(length) => length <= max_hold
+    }
+  }
 
   // Nothing is read after a line that can't be followed.
   claim before Connection.read_line { parse_command never returned none }
@@ -115,11 +138,19 @@ pub fn handle_connection(edit connection: Connection, max_hold: Duration) {
     }
   }
 
+  claim before Connection.send(_, bytes) {
+    if last parse_command returned some(:hold(_)) {
+      last hold returned text and bytes == "{text}\n"
+    }
+  }
+
   var wanted = Setup(), series = Series.released, last_ticket: Ticket? = none
   loop {
     invariant is_as_asked(wanted)
     invariant has_only_own_values(wanted)
     invariant has_stayed_put(wanted)
+    invariant (series is not :released) == is_in_series(parse_command.calls)
+    invariant if series is :granted(held) { is_own_hold(held.ticket) }
     invariant Connection.send.calls.size == parse_command.calls.size
 
     connection.mark_idle()
@@ -174,6 +205,14 @@ fn carry_out(
 
   claim if succeeds {
     every Bench.submit(wanted: requested) returned _ { identical(requested, wanted) }
+  }
+
+  claim if succeeds {
+    match command {
+      :hold(_) => series is not :released
+      :release => series is :released
+      else => (series is :released) == (old series is :released)
+    }
   }
 
   match command {
@@ -292,6 +331,11 @@ fn hold(
   edit series: Series,
   edit last_ticket: Ticket?,
 ) -> Text {
+  claim before Bench.answer_for(_, ticket) { is_own(ticket) }
+
+  // It's only told `held` if that's the answer that was found there.
+  claim if succeeds and result == "held" { last Bench.answer_for returned some(:served(:ready)) }
+
   if series is :granted(held) and is_holding(held) { return "error already-held" }
   series = :refused
   if length > max_hold { return "error hold-too-long" }

@@ -67,7 +67,28 @@ pub fn serve(edit connection: Connection, edit meter: Meter, timing: Timing) {
       and after run_search returned _ { Clock.monotonic called }
   }
 
-  // The instrument is never left idle past anyone's limit.
+  // During a hold, the instrument is only changed and read for measurements in that hold, and
+  // those are taken at no other time.
+  claim never uses Meter.set_up except [take_turn, measure_for_holder]
+  claim before take_turn(request: served) {
+    last Bench.line(state) returned _
+      and state.hold is none
+      and served.purpose is not :measure_in(_)
+  }
+
+  claim before measure_for_holder(request: served, hold: current) {
+    last Bench.line(state) returned requests
+      and state.hold == current
+      and served.purpose == :measure_in(current.ticket)
+      and any waiting in requests { identical(waiting, served) }
+  }
+
+  // A hold only begins when its own turn has set the instrument up.
+  claim before Bench.begin_hold(_, ticket) {
+    last take_turn(request: served) returned :ready and served.ticket == ticket
+  }
+
+  // Unless it's held, the instrument is never left idle past anyone's limit.
   claim before await_request(timeout: timeout) {
     last Bench.line returned requests and every waiting in requests {
       last Clock.monotonic returned now and now - waiting.asked_at + timeout <= timing.max_wait
@@ -134,6 +155,7 @@ pub fn serve(edit connection: Connection, edit meter: Meter, timing: Timing) {
     }
 
     request = line[plan.index]
+    prove every at in plan.index..line.size { request.ticket <= line[at].ticket }
     outcome = take_turn(
       edit meter,
       edit link,
@@ -167,6 +189,8 @@ fn end_hold(hold: Hold) {
 
 // Waits as `await_request` does, but only while the hold lasts, and ends it if its time is up.
 fn await_holder(edit connection: Connection, newest: Ticket, hold: Hold, timeout: Duration) {
+  claim before end_hold { last Clock.monotonic returned now and now >= hold.ends_at }
+
   time_left = max(hold.ends_at - Clock.monotonic(), 0s)
   await_work(edit connection, newest, hold, min(time_left, timeout))
   if Clock.monotonic() >= hold.ends_at { end_hold(hold) }
@@ -183,6 +207,16 @@ fn measure_for_holder(
   claim if succeeds { Link.change never failed }
   claim if succeeds {
     after carry_out returned _ { Bench.answer called }
+  }
+
+  // It's only begun if, by the clock after the search, its changes would be over within the hold.
+  claim before carry_out(first_route: way, request: served, limit: limit) {
+    identical(served, request)
+      and limit is :within(same)
+      and same == hold
+      and last Clock.monotonic returned now
+      and way.time < hold.ends_at - now
+      and after run_search returned _ { Clock.monotonic called }
   }
 
   check_silence(edit connection)
@@ -207,6 +241,13 @@ fn take_turn(
   passed: [Request],
   max_wait: Duration,
 ) -> Outcome {
+  claim before carry_out(request: served, limit: limit) {
+    identical(served, request)
+      and limit is :passing(known, known_wait)
+      and identical(known, passed)
+      and known_wait == max_wait
+  }
+
   carry_out(
     edit meter,
     edit link,
@@ -234,6 +275,12 @@ fn carry_out(
   // A measurement is the one that was just taken, in this request's setup.
   claim if succeeds and result is :measured(taken) {
     last Meter.measure(used) returned reply and reply == taken and used.position == request.wanted
+  }
+
+  // A hold's own turn measures nothing, and leaves the instrument in its setup.
+  claim if request.purpose is :hold(_) { Link.measure never called }
+  claim if succeeds and result is :ready {
+    request.purpose is :hold(_) and meter.position == request.wanted
   }
 
   // Another route is only taken if it would be over within the limit of everyone who was passed,
@@ -299,7 +346,9 @@ fn await_work(edit connection: Connection, newest: Ticket, hold: Hold?, timeout:
 // A search can be long, so the clock is read after it.
 fn next_plan(meter: Meter, line: [Request], max_wait: Duration) -> Plan {
   claim if succeeds {
-    last schedule.choose returned chosen and result.index == chosen
+    last schedule.choose(now: now) returned chosen
+      and result.index == chosen
+      and every passed in line[..chosen] { now - passed.asked_at < max_wait }
   }
 
   // Routes are never compared past anyone's limit.
