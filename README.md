@@ -2,7 +2,8 @@
 
 A relay that lets several scripts each believe they own one laboratory instrument. It remembers each
 script's settings, and restores them in a safe order before that script's measurements. Closer setups
-go first, until someone has waited too long.
+go first, until someone has waited too long. A script can also hold the instrument for a series of
+readings.
 
 ## Try it
 
@@ -25,9 +26,19 @@ Then run two scripts, here from bash:
 
 The meter prints what it's told. For the second script, it raises its range before the filter comes out.
 
+To take a dark and a light reading with nobody in between, hold the instrument, here for up to 5 s:
+
+    ask 4 "set shutter=closed"                        # ok
+    ask 4 "hold 5000"                                 # held
+    ask 4 measure                                     # reading 0 lux
+    ask 4 "set shutter=open"                          # ok
+    ask 4 measure                                     # reading 420 lux
+    ask 4 release                                     # ok
+
 | Option | Default | |
 |-|-|-|
-| `--max-wait` | 10s | How long a script may be passed over. After that, only those that asked earlier go first. |
+| `--max-wait` | 10s | How long a script may be passed over. After that, only turns that were asked for earlier begin first. |
+| `--max-hold` | 60s | The longest that a script may ask to hold the instrument. |
 | `--linger` | 100ms | How long a setup is kept after a reading, in case its script measures again. |
 | `--reply-timeout` | 30s | How long the instrument has to reply, on top of a change's time. Raise it for long measurements. |
 
@@ -47,6 +58,8 @@ A setup lasts as long as its connection. Commands are answered in order, and can
 | `set NAME=VALUE …` | `ok`, or `warning PROBLEM`. Either way it's remembered, and the instrument isn't touched yet. |
 | `reset` | The same. It puts every setting back to its default, and forgets misspelled ones. |
 | `measure` | `reading TEXT`, `error PROBLEM`, or an error below |
+| `hold MS` | `held`, `error already-held`, `error hold-too-long`, `error PROBLEM`, or an error below |
+| `release` | `ok`, even if there's no hold |
 | `show` | `setup NAME=VALUE …` |
 | `table` | `table N` and then the table's N lines, or `error no-instrument` |
 
@@ -60,9 +73,30 @@ A PROBLEM is `no-instrument`, `unknown-setting NAME`, `unknown-value NAME=VALUE`
 | `error unreachable` | Every route to this setup passes through a forbidden combination. |
 | `error too-hard` | The search for a route gave up. That takes rules which tie many settings together, or tell many values apart. |
 | `error instrument-lost` | It hung up, fell silent or made no sense, or the relay is stopping. |
+| `error not-held` | The script's `hold` wasn't granted or has ended, and it hasn't sent `release`. |
 
 The connection is closed after `error bad-command`, `error too-long` (a line over 16 KiB),
 `error too-many-settings` (over 128 names) and `error full` (no room for another connection).
+
+### Holding the instrument
+
+`hold MS` asks to keep the instrument for MS milliseconds, from 1 up to `--max-hold`. It waits in line
+like a `measure` of the script's present setup, and can get the same errors but for `failed` and
+`not-held`. It only passes an older request if its changes and all of MS would be over before that
+request's limit. On its turn the instrument is brought to that setup, and the time counts from `held`.
+
+The holder uses its commands as ever, and its measurements go at once. An error in one doesn't end the
+hold, and nor does anyone's limit. Other scripts' measurements and holds wait.
+
+A hold ends at `release`. It also ends, with no line to say so, when:
+- its time is up, though a measurement under way is finished;
+- the holder asks for a measurement whose changes, by the table, wouldn't be over by then;
+- the holder is gone, or has closed its sending side and had all its answers;
+- the instrument is lost, or the relay is stopping.
+
+After that, or after a hold that wasn't granted, `measure` gets `error not-held` until the script sends
+`release` or is `held` again. So does the measurement that didn't fit. A whole series can therefore be
+sent ahead: any reading between `hold` and `release` was taken in that hold.
 
 ### For the instrument
 
@@ -99,9 +133,9 @@ trying, since its old connection may not have been dropped yet. demo/meter.py is
 - A request never changes while it's in line.
 
 *Your answer*
-- A request gets at most one answer, and a turn's outcome is kept for that turn's request alone.
+- A request gets at most one answer, and an outcome is kept for the request that it's about alone.
 - A script only looks at its own answer, and each command gets one reply before the next is read.
-- A reading is the text of the instrument's reply, by number, to the `measure` of that turn.
+- A reading is the text of the instrument's reply, by number, to the `measure` of that request.
 - When the instrument's place is freed, every request in line is given an answer. That it's freed when
   the instrument is lost or the relay stops, that a turn ever comes, and that a waiting script is woken
   and told in time, are only tested.
@@ -116,18 +150,32 @@ trying, since its old connection may not have been dropped yet. demo/meter.py is
 
 *Your wait*
 - Each turn is picked from the whole line, in order of arrival. If a request has waited for the limit
-  by then, no later one gets the turn. The time that the search for a route took counts too.
+  by then, no later one gets the turn. The time that the search for a route took counts too. A hold is
+  one turn.
 - Neither a pause nor the time allowed for comparing routes is set to run past the limit of anyone in
   line. That the comparison stops then is only tested.
+- A hold is only picked ahead of older requests if its planned changes and all of its time end within
+  their limits.
 - After a rejected detour, another route is only taken if, by its planned time, it ends within the limit
-  of everyone that the turn passed.
+  of everyone that the turn passed. For a hold, all of its time counts too.
+
+*Your hold*
+- While the relay has a hold on record, the instrument is only changed and read for measurements that
+  were asked for in that hold. Only the script that asked for a hold can ask for one of those.
+- From a script's `hold` to its `release`, each of its measurements is asked for in a hold of its own,
+  or refused. It's only accepted before that hold's time is up, and only begun in that hold.
+- A hold only begins on its own turn, which measures nothing. It's recorded for as long as was asked,
+  is never extended or replaced, and doesn't outlast the instrument's place.
+- A holder's route, first or second, is only begun if, by its planned time, it ends within the hold.
+- That a hold ends when it should, and no sooner, is only tested.
 
 These proofs take Stet's sockets, clock and shared state on trust, and the instrument at its word.
 
 **Checked on every call,** by checks that are proved to come before the command is sent
 - No change leads from the recorded settings to a forbidden combination, or to a value that isn't in
   the table.
-- A measurement is only taken when the recorded settings are exactly those of the request.
+- A measurement is only taken, or a hold begun, when the recorded settings are exactly those of the
+  request.
 
 If one fails, the relay hangs up on the instrument. That's only tested, by giving it bad routes.
 
@@ -137,7 +185,9 @@ If one fails, the relay hangs up on the instrument. That's only tested, by givin
   the rules treat alike. Where there are too many orders to compare, any safe route is taken.
 - The closest setup goes first, even in a long line, and `unreachable` goes to the script it's about.
 - Several scripts at once, with an instrument that rejects changes and hangs up partway.
+- Several holders at once, with broken series, and that no pause follows a hold.
+- That a close setup still goes first behind a hold that's too long to pass.
 - An instrument that comes back with a table that drops, adds or forbids something.
 - That the options take effect, and timeouts, pings and shutdown.
 - That a line which has arrived before a command is never taken as its reply.
-- 300 scripts on the largest table, through the built program.
+- 300 scripts on the largest table, and 300 that each send a series ahead, through the built program.
