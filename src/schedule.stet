@@ -109,6 +109,9 @@ pub fn may_pass(
   now: MonotonicTime,
   max_wait: Duration,
 ) -> Bool {
+  claim result
+    == every request in passed { is_over_in_time(turn, way, now - request.asked_at, max_wait) }
+
   passed.all(request => now - request.asked_at + way.time + turn.hold_time() < max_wait)
 }
 

@@ -261,6 +261,19 @@ fn take_turn(
 // What leaves a request only so much time: the older ones that it passes, or the hold that it's in.
 type Limit = passing([Request], max_wait: Duration) | within(Hold)
 
+spec fn is_first_or_in_time(steps: [Choice], request: Request, limit: Limit) -> Bool {
+  Meter.set_up never returned _
+    or (last run_search<Route> returned other
+      and other.steps == steps
+      and last Clock.monotonic returned now
+      and match limit {
+        :passing(passed, max_wait) => every waiting in passed {
+          schedule.is_over_in_time(request, other, now - waiting.asked_at, max_wait)
+        }
+        :within(hold) => other.time < hold.ends_at - now
+      })
+}
+
 // If the instrument rejects a value that was only a detour, there may be another way around.
 fn carry_out(
   edit meter: Meter,
@@ -285,22 +298,13 @@ fn carry_out(
 
   // Another route is only taken if it would be over within the limit of everyone who was passed,
   // or within the hold.
-  claim before Meter.set_up(steps: taken) {
-    Meter.set_up never returned _
-      or (last run_search<Route> returned other
-        and other.steps == taken
-        and last Clock.monotonic returned now
-        and match limit {
-          :passing(passed, max_wait) => every waiting in passed {
-            schedule.is_over_in_time(request, other, now - waiting.asked_at, max_wait)
-          }
-          :within(hold) => other.time < hold.ends_at - now
-        })
-  }
+  claim before Meter.set_up(steps: taken) { is_first_or_in_time(taken, request, limit) }
 
   wanted = request.wanted
   var steps = copy first_route.steps, avoid = List<Choice>()
   loop {
+    invariant is_first_or_in_time(steps, request, limit)
+
     outcome = match request.purpose {
       :hold(_) => meter.set_up(edit link, edit connection, steps, wanted)
       :measure | :measure_in(_) => meter.measure_in(edit link, edit connection, steps, wanted)
