@@ -66,7 +66,7 @@ pub fn Meter.measure_in(
   }
 
   claim if Link.change returned :rejected(_) { Link.measure never called }
-  claim if succeeds { result is not :ready }
+  claim if succeeds { result is not :ready and Link.change never failed }
 
   outcome = @set_up(edit link, edit connection, steps, wanted)
   if outcome is not :ready { return outcome }

@@ -119,11 +119,13 @@ pub fn handle_connection(edit connection: Connection, max_hold: Duration) {
   claim before Bench.submit(wanted: requested) { has_stayed_put(requested) }
 
   // Between a `hold` and a `release`, a measurement is only asked for in this script's own hold.
+  // A hold is for as long as the script said, and within the most that's allowed.
   claim before Bench.submit(purpose: purpose) {
     match purpose {
       :measure => not is_in_series(parse_command.calls)
       :measure_in(ticket) => is_in_series(parse_command.calls) and is_own_hold(ticket)
-      :hold(length) => length <= max_hold
+      :hold(length) =>
+        length <= max_hold and last parse_command returned some(:hold(asked)) and asked == length
     }
   }
 

@@ -304,6 +304,7 @@ fn carry_out(
   var steps = copy first_route.steps, avoid = List<Choice>()
   loop {
     invariant is_first_or_in_time(steps, request, limit)
+    invariant Link.change never failed
 
     outcome = match request.purpose {
       :hold(_) => meter.set_up(edit link, edit connection, steps, wanted)
