@@ -1,12 +1,11 @@
 # Notes
 
 ## Open questions
-- **Is `unreachable` a refusal that needs no turn?** It isn't taken as one, and nor is `too-hard`.
-  They come from a search, which is only made between turns, and a hold is one turn. So another
-  script gets them once the hold is over. Searching sooner would hold up the holder's measurements.
-- **Who goes when the closest request is a hold that's too long to pass the others?** The closest of
-  the rest, which may have asked after that hold. The alternative is the oldest request, but then
-  one long hold in line would stop close setups from being favored at all.
+- **Does a hold keep the instrument from being parked?** It does, though the ticket only says that
+  nobody may be waiting. Rule 7 outranks it. A hold doesn't restart the count by itself, so parking
+  may begin the moment that the hold ends.
+- **Is a line logged when the instrument is at its defaults already?** None is, since the relay
+  hasn't parked it. So a line in the log always means that it was moved, or couldn't be.
 
 ## Rules that must always hold
 1. My measurement is taken under exactly the settings that I last asked for, or not at all.
@@ -17,6 +16,8 @@
 6. Nothing that another script does changes my settings, even those that I never named.
 7. While I hold the instrument, it's changed and read only for my own measurements.
 8. Any reading that I get between my `hold` and my `release` was taken in that hold.
+9. Parking never changes my settings, and my next measurement is taken under them as ever.
+10. My request waits for one of parking's changes at most.
 
 ## Other rules
 - The limit on a wait isn't a deadline, but a limit on being passed over. Nobody is refused for
@@ -29,6 +30,8 @@
 - A search may give up on a route that exists, with `error too-hard`, after a few tenths of a second
   on one group of settings. Two settings of 120 values each that the rules all tell apart can be
   enough.
+- `unreachable` and `too-hard` wait for a turn, since they come from a search. So during a hold,
+  another script gets them once it's over.
 - A setup's closeness is the time that its route takes by the table, detours included. On a tie the
   older request goes first. Only the eight that look closest without detours are compared.
 - Routes are only compared until someone reaches the limit. Then the oldest request goes.
@@ -70,6 +73,8 @@
 - A hold is as close as its setup is. It only passes an older request if its changes and all of its
   time would be over before that request's limit, by its first route or by another. One that can't
   pass even without detours takes no place among the eight that are compared.
+- If the closest request is a hold that's too long to pass, the closest of the rest goes, even if it
+  asked after that hold.
 - A hold's time counts from `held`. No pause follows a hold, even one that was rejected.
 - The holder's measurements go at once, and an error in one doesn't end the hold. Other scripts'
   measurements and holds wait, but not their other commands, or refusals that need no turn.
@@ -85,3 +90,18 @@
   for its answer when the instrument is lost gets `error instrument-lost`.
 - At SIGTERM, a hold ends at once, though a measurement under way has its three seconds. No hold
   begins after that, even if its changes are done: it gets `error instrument-lost`.
+
+### Parking
+- The count restarts when the instrument dials in, and at each answer to a script's change or
+  measurement, even `rejected` or `failed`. A hold's changes count. Nothing else does: not a ping,
+  parking's own changes, a request that's refused or has no route, or a hold that changes nothing.
+- Parking that gave way is still due, unless the count has restarted. It goes on as soon as nobody
+  is waiting or holding, and logs nothing until it's done or has failed.
+- A search for parking's route is dropped too when a request joins the line.
+- Parking tries up to three routes around rejected detours, and remembers those detours until the
+  count restarts, even if it gives way in between.
+- Defaults that the table itself forbids can't be reached, so nothing is sent.
+- Parking doesn't wait for `--linger`. Once it has moved the instrument, there's no pause for the
+  script that measured last, since its setup is gone.
+- At SIGTERM, parking's change under way has three seconds to finish, and no other begins.
+- If the instrument is lost during parking, the log only says that it's gone.
