@@ -42,6 +42,7 @@ data Options is cli.Cli {
   max_hold: Wait = 60s,          // the longest that a script may hold the instrument
   linger: Wait = 100ms,          // how long a script's setup is kept for its next measurement
   reply_timeout: Timeout = 30s,  // the instrument's time to reply, on top of a change's
+  park_after: Timeout?,          // how long it may be idle before it's put back to its defaults
 }
 
 type Wait = Duration where it >= 0s
@@ -54,6 +55,7 @@ fn main() {
     max_wait: options.max_wait,
     linger: options.linger,
     reply_timeout: options.reply_timeout,
+    park_after: options.park_after,
   }
 
   with Shared = bench.new() {

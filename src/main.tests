@@ -2,7 +2,7 @@
 import random
 import tasks
 import server/scenarios {
-  checkpoint, close, connect_to, send_sigterm, wait, write_bytes, write_bytes_until,
+  Checkpoint, checkpoint, close, connect_to, send_sigterm, wait, write_bytes, write_bytes_until,
 }
 import ./fixtures { light_meter }
 import ./peers { at_rest, dial_in, expect_goodbye, hang_up, post, receive, send }
@@ -1063,6 +1063,230 @@ test "an instrument that has spoken out of turn isn't held" with scenarios {
     expect receive("meter") == "set 1 shutter=open\n"
     expect_goodbye("meter", "ok 1\nknob turned\n", "error bad-reply\n")
     expect receive("ann") == "error instrument-lost\n"
+  })
+}
+
+// ## Parking
+
+fn with_parking(scene: fn()) { with_options("--park-after 500ms", scene) }
+
+fn time_since(since: Checkpoint) -> Duration { Duration.from_ms(checkpoint().at - since.at) }
+
+// Expects the instrument's next command to come `delay` after `since`, to within 10 ms.
+fn expect_command_at(since: Checkpoint, delay: Duration, command: Str) {
+  early = delay - 10ms - time_since(since)
+  expect early > 0s
+  expect exchange("meter", "", early) == ""
+  expect exchange("meter", "", 20ms) == "{command}\n"
+}
+
+// Sends the instrument's reply, expects no command to follow at once, and returns when it was sent.
+fn reply_last(reply: Str) -> Checkpoint {
+  sent = checkpoint()
+  expect post("meter", "{reply}\n") == ""
+  sent
+}
+
+fn parking_log(since: Checkpoint) -> List<Text> {
+  since.log_lines().filter(line => line.contains("park"))
+}
+
+const parked = "parked the instrument at its defaults"
+
+// Ann measures with the shutter open. Its change is command `number`. Returns when she was read.
+fn measure_in_light(number: Int) -> Checkpoint {
+  expect post("ann", "set shutter=open\nmeasure\n") == "ok\n"
+  expect post("meter", "") == "set {number} shutter=open\n"
+  expect post("meter", "ok {number}\n") == "measure {number + 1}\n"
+  read_at = reply_last("reading {number + 1} 420 lux")
+  expect post("ann", "") == "reading 420 lux\n"
+  read_at
+}
+
+test "an idle instrument is parked, and a script's setup outlasts that" with scenarios {
+  with_parking(() => {
+    since = checkpoint()
+    dial_in_demo()
+    expect receive("meter") == ""
+    expect_command_at(measure_in_light(1), 500ms, "set 3 shutter=closed")
+    expect parking_log(since) == []
+    expect send("meter", "ok 3\n") == ""
+    expect parking_log(since) == [parked]
+    expect send("ann", "show\n") == "setup shutter=open range=high filter=clear\n"
+    expect post("ann", "measure\n") == ""
+    expect post("meter", "") == "set 4 shutter=open\n"
+    expect post("meter", "ok 4\n") == "measure 5\n"
+    expect_command_at(reply_last("reading 5 420 lux"), 500ms, "set 6 shutter=closed")
+    expect receive("ann") == "reading 420 lux\n"
+  })
+}
+
+test "without --park-after, the instrument stays as it was left" with scenarios {
+  with_relay(() => {
+    dial_in_demo()
+    expect_command_at(measure_in_light(1), 15s, "ping 3")
+    expect_command_at(reply_last("ok 3"), 15s, "ping 4")
+  })
+}
+
+test "parking takes a safe route, and measures nothing" with scenarios {
+  with_parking(() => {
+    dial_in_demo()
+    expect post("ann", "set range=low filter=dark shutter=open\nmeasure\n") == "ok\n"
+    for reply in ["", "ok 1\n", "ok 2\n"] { expect post("meter", reply).starts_with("set ") }
+
+    expect post("meter", "ok 3\n") == "measure 4\n"
+    read_at = reply_last("reading 4 4.2 lux")
+    expect post("ann", "") == "reading 4.2 lux\n"
+    close("ann")
+    expect_command_at(read_at, 500ms, "set 5 range=high")
+    expect send("meter", "ok 5\n") == "set 6 shutter=closed\n"
+    expect send("meter", "ok 6\n") == "set 7 filter=clear\n"
+    expect_command_at(reply_last("ok 7"), 15s, "ping 8")
+  })
+}
+
+test "measurements put parking off, and other commands and refusals don't" with scenarios {
+  with_parking(() => {
+    dial_in_demo()
+    forbidden = "forbidden range=low filter=clear shutter=open\n"
+    expect post("bob", "set range=low shutter=open\n") == "warning {forbidden}"
+    var read_at = measure_in_light(1)
+    for number in 3..8 {
+      wait(300ms - time_since(read_at))
+      expect post("ann", "measure\n") == ""
+      expect post("meter", "") == "measure {number}\n"
+      read_at = reply_last("reading {number} 420 lux")
+      expect post("ann", "") == "reading 420 lux\n"
+    }
+
+    for _ in 0..3 {  // Reading the replies takes 100 ms.
+      (setup, refusal) = tasks.all(() => post("ann", "show\n"), () => post("bob", "measure\n"))
+      expect setup.starts_with("setup shutter=open") and refusal == "error {forbidden}"
+    }
+
+    expect_command_at(read_at, 500ms, "set 8 shutter=closed")
+  })
+}
+
+// Returns when it dialed in.
+fn dial_in_at(lines: Str, position: Str) -> Checkpoint {
+  connect_to("meter", 7001)
+  sent = checkpoint()
+  expect post("meter", "{lines}\nready {position}\n") == "ok\n"
+  sent
+}
+
+const shutter_only = "setting shutter 50 closed open"
+
+test "a default that's rejected isn't tried again until the instrument has been used"
+    with scenarios {
+  with_parking(() => {
+    since = dial_in_at(shutter_only, "shutter=open")
+    expect_command_at(since, 500ms, "set 1 shutter=closed")
+    expect exchange("meter", "rejected 1 stuck\n", 2s) == ""
+    expect parking_log(since) == ["couldn't park the instrument: it rejected shutter=closed: stuck"]
+    expect post("ann", "set shutter=open\nmeasure\n") == "ok\n"
+    expect post("meter", "") == "measure 2\n"
+    expect_command_at(reply_last("reading 2 5"), 500ms, "set 3 shutter=closed")
+    expect_command_at(reply_last("rejected 3 stuck"), 15s, "ping 4")
+    expect_command_at(reply_last("ok 4"), 15s, "ping 5")
+    expect receive("ann") == "reading 5\n"
+  })
+}
+
+test "defaults that can't be reached are logged once, and nothing is sent" with scenarios {
+  (rules, why) = each([
+    ("forbid a=on b=off\nforbid a=off b=on", "unreachable"),
+    ("forbid a=off b=off", "forbidden"),
+  ])
+  with_parking(() => {
+    since = dial_in_at("setting a 10 off on\nsetting b 10 off on\n{rules}", "a=on b=on")
+    expect exchange("meter", "", 2s) == ""
+    expect post("ann", "set a=on b=on\nmeasure\n") == "ok\n"
+    expect_measured("ann", 1)
+    expect parking_log(since) == ["couldn't park the instrument: its defaults are {why}"]
+  })
+}
+
+test "a script's change restarts the count even if it's rejected, and so does a failed measurement"
+    with scenarios {
+  (request, command, reply) = each([
+    ("set shutter=closed\nmeasure", "set 1 shutter=closed", "rejected 1"),
+    ("set shutter=open\nmeasure", "measure 1", "failed 1"),
+    ("set shutter=ajar\nhold 1", "set 1 shutter=ajar", "ok 1"),
+  ])
+  with_parking(() => {
+    _ = dial_in_at("{shutter_only} ajar", "shutter=open")
+    expect post("ann", "{request}\n") == "ok\n"
+    expect post("meter", "") == "{command}\n"
+    wait(2s)
+    expect_command_at(reply_last(reply), 500ms, "set 2 shutter=closed")
+  })
+}
+
+test "a ping, a request with no route and a hold that changes nothing don't restart the count"
+    with scenarios {
+  with_options("--park-after 20s", () => {
+    since = dial_in_at(stuck_table, "x=a y=a lamp=on")
+    expect_command_at(since, 15s, "ping 1")
+    expect send("meter", "ok 1\n") == ""
+    expect send("ann", "set x=b y=b\nmeasure\n") == "ok\nerror unreachable\n"
+    expect send("bob", "set lamp=on\nhold 9000\nrelease\n") == "ok\nheld\nok\n"
+    expect_command_at(since, 20s, "set 2 lamp=off")
+  })
+}
+
+test "a held instrument isn't parked until the hold is over" with scenarios {
+  is_released = each(true, false)
+  with_parking(() => {
+    _ = dial_in_at(shutter_only, "shutter=open")
+    asked = checkpoint()
+    expect post("ann", "set shutter=open\nhold 3000\n") == "ok\nheld\n"
+    expect exchange("meter", "", 2s) == ""
+    if is_released {
+      expect post("ann", "release\n") == "ok\n"
+      expect post("meter", "") == "set 1 shutter=closed\n"
+    } else {
+      expect_command_at(asked, 3s, "set 1 shutter=closed")
+    }
+  })
+}
+
+test "a holder's measurement restarts the count, and its release doesn't" with scenarios {
+  with_parking(() => {
+    dial_in_demo()
+    expect post("ann", "hold 9000\n") == "held\n"
+    wait(2s)
+    read_at = measure_in_light(1)
+    expect post("ann", "release\n") == "ok\n"
+    expect_command_at(read_at, 500ms, "set 3 shutter=closed")
+  })
+}
+
+test "an instrument that dials in again gets a new count, and its new table's defaults"
+    with scenarios {
+  with_parking(() => {
+    since = dial_in_at(shutter_only, "shutter=open")
+    expect post("ann", "show\n") == "setup shutter=closed\n"
+    expect_command_at(since, 500ms, "set 1 shutter=closed")
+    hang_up()
+    again = dial_in_at("setting shutter 50 shut closed open", "shutter=closed")
+    expect_command_at(again, 500ms, "set 1 shutter=shut")
+    expect send("meter", "ok 1\n") == ""
+    expect parking_log(since) == [parked]
+    expect send("ann", "show\n") == "setup shutter=closed\n"
+  })
+}
+
+test "--park-after takes a length of time that's more than 0s" with scenarios {
+  value = each("0s", "soon", "-1s")
+  scenarios.run(main, autostart: false, () => {
+    ended = scenarios.run_command(
+      "--scripts 127.0.0.1:8090 --instrument 127.0.0.1:7001 --park-after {value}"
+    )
+    expect ended.exit_code == 2
+    expect ended.stderr.contains("--park-after")
   })
 }
 

@@ -9,6 +9,7 @@ import ./setup { Choice, Setup }
 pub unique type Meter {
   pub readonly catalog: Frozen<Catalog>,
   pub readonly position: Setup,  // The settings that it dialed in with, and each confirmed change.
+  pub readonly used_at: MonotonicTime,  // When it dialed in, or last answered for a script.
 }
   claim @catalog.is_safe(@position)
 
@@ -20,13 +21,13 @@ pub unique type Meter {
 pub fn Meter.new(take catalog: Frozen<Catalog>, take position: Setup) -> Meter {
   proved require catalog.is_safe(position)
 
-  Meter { catalog, position }
+  Meter { catalog, position, used_at: Clock.monotonic() }
 }
 
 // With `ready`, the instrument is in the setup that was wanted, and nothing was measured.
 pub type Outcome = measured(Measurement) | ready | rejected(Choice, reason: Text)
 
-// Makes the changes, until the instrument rejects one of them.
+// Makes a script's changes, until the instrument rejects one of them.
 pub fn Meter.set_up(
   edit self,
   edit link: Link,
@@ -43,9 +44,9 @@ pub fn Meter.set_up(
   claim never uses Link.measure
 
   for step in steps {
-    if @change(edit link, edit connection, step) is :rejected(reason) {
-      return :rejected(step, reason)
-    }
+    verdict = @change(edit link, edit connection, step)
+    @used_at = link.idle_since
+    if verdict is :rejected(reason) { return :rejected(step, reason) }
   }
 
   if @position != wanted { panic("the route doesn't end at the setup that's wanted") }
@@ -70,14 +71,22 @@ pub fn Meter.measure_in(
 
   outcome = @set_up(edit link, edit connection, steps, wanted)
   if outcome is not :ready { return outcome }
-  :measured(@measure(edit link, edit connection, wanted))
+  measurement = @measure(edit link, edit connection, wanted)
+  @used_at = link.idle_since
+  :measured(measurement)
 }
 
 spec fn value_after(position: Setup, step: Choice, setting: Text) -> Text? {
   if setting == step.setting { step.value } else { position.get(setting) }
 }
 
-fn Meter.change(edit self, edit link: Link, edit connection: Connection, step: Choice) -> Verdict {
+// By itself, as in parking, a change doesn't count as a use.
+pub fn Meter.change(
+  edit self,
+  edit link: Link,
+  edit connection: Connection,
+  step: Choice,
+) -> Verdict {
   // The one change that's sent leads to no forbidden combination.
   claim Link.change.calls.size <= 1
   claim before Link.change(choice: sent) {

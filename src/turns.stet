@@ -1,4 +1,6 @@
 // Gives the requests their turns at the instrument.
+part parking
+
 import cores
 import shared_state
 import tasks
@@ -21,6 +23,7 @@ pub data Timing {
   max_wait: Duration,  // After this long in line, a request is never passed over.
   linger: Duration,    // How long the script that was just served has to ask again.
   reply_timeout: Duration,
+  park_after: Duration?,  // With none, the instrument is never parked.
 }
 
 // Returns at a shutdown, and fails when the instrument is lost.
@@ -113,6 +116,7 @@ pub fn serve(edit connection: Connection, edit meter: Meter, timing: Timing) {
   }
 
   var link = Link(timing.reply_timeout), last_turn: LastTurn? = none
+  var parking = Parking { since: meter.used_at }
   while not listener.is_draining() {
     invariant after carry_out returned _ { Bench.answer called }
 
@@ -136,7 +140,14 @@ pub fn serve(edit connection: Connection, edit meter: Meter, timing: Timing) {
     }
 
     if line.is_empty() {
-      await_request(edit connection, newest, until_ping)
+      if parking.since != meter.used_at { parking = Parking { since: meter.used_at } }
+      until_parking = parking.time_left(timing.park_after, Clock.monotonic())
+      if until_parking > 0s {
+        await_request(edit connection, newest, min(until_parking, until_ping))
+      } else {
+        park(edit meter, edit link, edit connection, edit parking)
+      }
+
       continue
     }
 
