@@ -191,6 +191,9 @@ pub fn Bench.has_changed_since(self, newest: Ticket, hold: Hold?) -> Bool {
   @last_ticket > newest or (hold is not none and (@hold != hold or @is_stopping))
 }
 
+// Whether nobody is waiting or holding, and the relay isn't stopping.
+pub fn Bench.is_idle(self) -> Bool { @waiting.is_empty() and @hold is none and not @is_stopping }
+
 // ## Holds
 
 // Does nothing if the script has left.

@@ -1279,6 +1279,90 @@ test "an instrument that dials in again gets a new count, and its new table's de
   })
 }
 
+const slow_pair = "setting a 1000 off on\nsetting b 1000 off on"
+
+// Returns once parking's first change is under way.
+fn begin_slow_parking() -> Checkpoint {
+  since = dial_in_at(slow_pair, "a=on b=on")
+  expect_command_at(since, 500ms, "set 1 a=off")
+  since
+}
+
+test "parking gives way to a request, whose route starts from there" with scenarios {
+  with_parking(() => {
+    since = begin_slow_parking()
+    expect post("ann", "set a=on b=on\nmeasure\n") == "ok\n"
+    expect exchange("meter", "", 800ms) == ""
+    expect send("meter", "ok 1\n") == "set 2 a=on\n"
+    expect send("meter", "ok 2\n") == "measure 3\n"
+    expect_command_at(reply_last("reading 3 5"), 500ms, "set 4 a=off")
+    expect send("meter", "ok 4\n") == "set 5 b=off\n"
+    expect parking_log(since) == []
+    expect send("meter", "ok 5\n") == ""
+    expect parking_log(since) == [parked]
+    expect receive("ann") == "reading 5\n"
+  })
+}
+
+test "parking goes on at once after a request that didn't use the instrument" with scenarios {
+  with_parking(() => {
+    since = begin_slow_parking()
+    expect post("ann", "set b=on\nhold 9000\n") == "ok\n"
+    expect send("meter", "ok 1\n") == ""
+    expect post("ann", "release\n") == "held\nok\n"
+    expect post("meter", "") == "set 2 b=off\n"
+    expect send("meter", "ok 2\n") == ""
+    expect parking_log(since) == [parked]
+  })
+}
+
+test "parking that ends as a request waits is logged, and the script hears nothing of it"
+    with scenarios {
+  (reply, next_command, line) = each([
+    ("ok 2", "set 3 b=on", parked),
+    ("rejected 2 stuck", "measure 3", "couldn't park the instrument: it rejected b=off: stuck"),
+  ])
+  with_parking(() => {
+    since = begin_slow_parking()
+    expect send("meter", "ok 1\n") == "set 2 b=off\n"
+    expect post("ann", "set b=on\nmeasure\n") == "ok\n"
+    expect send("meter", "{reply}\n") == "{next_command}\n"
+    expect parking_log(since) == [line]
+    expect receive("ann") == ""
+  })
+}
+
+test "an unclear reply to parking's change loses the instrument, as any other does" with scenarios {
+  with_parking(() => {
+    since = begin_slow_parking()
+    expect post("ann", "measure\n") == ""
+    expect_goodbye("meter", each("ok 2\n", "ok 1\nok 2\n"), "error bad-reply\n")
+    expect receive("ann") == "error instrument-lost\n"
+    expect parking_log(since) == []
+  })
+}
+
+test "there's no pause for a setup that parking has undone" with scenarios {
+  with_options("--park-after 500ms --linger 1m", () => {
+    dial_in_demo()
+    expect_command_at(measure_in_light(1), 500ms, "set 3 shutter=closed")
+    expect post("bob", "set filter=dark\nmeasure\n") == "ok\n"
+    expect post("meter", "ok 3\n") == "set 4 filter=dark\n"
+  })
+}
+
+test "a pause is kept if parking had nothing to change" with scenarios {
+  with_options("--park-after 500ms --linger 1m", () => {
+    dial_in_demo()
+    expect post("ann", "measure\n") == ""
+    expect post("meter", "") == "measure 1\n"
+    read_at = reply_last("reading 1 0 lux")
+    wait(600ms)
+    expect post("bob", "set filter=dark\nmeasure\n") == "ok\n"
+    expect_command_at(read_at, 1s, "set 2 filter=dark")
+  })
+}
+
 test "--park-after takes a length of time that's more than 0s" with scenarios {
   value = each("0s", "soon", "-1s")
   scenarios.run(main, autostart: false, () => {
@@ -1615,5 +1699,46 @@ test "no hold begins during a shutdown" with scenarios {
     })
 
     expect receive("ann") == "error instrument-lost\nerror not-held\n"
+  })
+}
+
+test "at a shutdown, parking's change under way is finished, and the rest are dropped"
+    with scenarios {
+  pace = each(1ms, 1s, 2800ms, 10s)
+  follows_hold = each(false, true)
+  with_parking(() => {
+    dialed = dial_in_at(slow_pair, "a=on b=on")
+    if follows_hold {
+      expect post("ann", "set a=on b=on\nhold 300\n") == "ok\nheld\n"
+    }
+
+    expect_command_at(dialed, 500ms, "set 1 a=off")
+    since = checkpoint()
+    _ = tasks.all(
+      () => {
+        send_sigterm()
+        expect min(pace, 3s) <= time_since(since) < min(pace, 3s) + 1s
+      },
+      () => {
+        wait(pace)
+        expect send("meter", "ok 1\n") == ""
+      },
+    )
+
+    expect since.exit_codes() == [0]
+    expect parking_log(since) == []
+  })
+}
+
+test "a shutdown doesn't wait for parking that hasn't begun, even if it's due" with scenarios {
+  (delay, request) = each([(500ms, "reset"), (1h, "reset"), (200ms, "set shutter=open\nhold 9000")])
+  with_options("--park-after {delay}", () => {
+    since = dial_in_at(shutter_only, "shutter=open")
+    _ = post("ann", "{request}\n")
+    wait(495ms - time_since(since))
+    send_sigterm()
+    expect since.exit_codes() == [0]
+    expect time_since(since) < 1s
+    expect receive("meter") == ""
   })
 }

@@ -4,26 +4,28 @@ part of turns
 // The parking that follows one use of the instrument. The next use starts another.
 data Parking {
   since: MonotonicTime,
-  is_over: Bool = false,  // It has been done, or given up.
+  delay: Duration?,  // It's none once this is done or given up, and without --park-after.
 }
 
+fn Parking.is_pending(self) -> Bool { @delay is not none }
+
 // How long it is until parking is due.
-fn Parking.time_left(self, park_after: Duration?, now: MonotonicTime) -> Duration {
-  if @is_over { return forever }
-  (park_after else return forever) - (now - @since)
+fn Parking.time_left(self, now: MonotonicTime) -> Duration {
+  (@delay else return forever) - (now - @since)
 }
 
 fn Parking.give_up(edit self, why: LogLine) {
-  @is_over = true
+  @delay = none
   Log.line("couldn't park the instrument: {why}")
 }
 
+// If it gives way, the parking is still due.
 fn park(edit meter: Meter, edit link: Link, edit connection: Connection, edit parking: Parking) {
   check_silence(edit connection)
   var defaults = Setup()
   meter.catalog.fill_defaults(edit defaults)
   if meter.position == defaults {
-    parking.is_over = true
+    parking.delay = none
     return
   }
 
@@ -31,20 +33,32 @@ fn park(edit meter: Meter, edit link: Link, edit connection: Connection, edit pa
     return parking.give_up("its defaults are forbidden")
   }
 
-  way = run_search(() => route.plan(meter.catalog, meter.position, defaults)) catch NoRoute(why) {
+  found = find_way(meter, defaults) catch why {
     return parking.give_up(match why {
       :unreachable => "its defaults are unreachable"
       :too_hard => "a route to its defaults is too hard to find"
     })
   }
 
+  way = found else return
   for step in way.steps {
+    if not is_idle() { return }
     if meter.change(edit link, edit connection, step) is :rejected(reason) {
       return parking.give_up("it rejected {step.setting}={step.value}: {reason}")
     }
   }
 
   if meter.position != defaults { panic("the route doesn't end at the defaults") }
-  parking.is_over = true
+  parking.delay = none
   Log.line("parked the instrument at its defaults")
 }
+
+// A search can be long, so it gives way too, and then this returns none.
+fn find_way(meter: Meter, defaults: Setup) -> Route? fails NoRoute {
+  tasks.cancel_when(
+    () => cores.compute(() => route.plan(meter.catalog, meter.position, defaults)),
+    () => { _ = work_changed.wait_until(forever, () => not is_idle()) },
+  )
+}
+
+fn is_idle() -> Bool { shared_state.read(Shared, state => state.is_idle()) }

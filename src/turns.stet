@@ -116,9 +116,16 @@ pub fn serve(edit connection: Connection, edit meter: Meter, timing: Timing) {
   }
 
   var link = Link(timing.reply_timeout), last_turn: LastTurn? = none
-  var parking = Parking { since: meter.used_at }
+  var parking = Parking { since: meter.used_at, delay: timing.park_after }
   while not listener.is_draining() {
     invariant after carry_out returned _ { Bench.answer called }
+
+    if parking.since != meter.used_at {
+      parking = Parking { since: meter.used_at, delay: timing.park_after }
+    }
+
+    may_park = parking.is_pending()
+    if may_park and is_stopping() { return connection.mark_idle() }
 
     until_ping = ping_interval - (Clock.monotonic() - link.idle_since)
     if until_ping <= 0s {
@@ -133,21 +140,22 @@ pub fn serve(edit connection: Connection, edit meter: Meter, timing: Timing) {
       if line.first_where(waiting => waiting.purpose is :measure_in(_)) is some(request) {
         measure_for_holder(edit meter, edit link, edit connection, request, current)
       } else {
-        await_holder(edit connection, newest, current, until_ping)
+        await_holder(edit connection, newest, current, until_ping, may_park)
       }
 
       continue
     }
 
     if line.is_empty() {
-      if parking.since != meter.used_at { parking = Parking { since: meter.used_at } }
-      until_parking = parking.time_left(timing.park_after, Clock.monotonic())
+      until_parking = parking.time_left(Clock.monotonic())
       if until_parking > 0s {
-        await_request(edit connection, newest, min(until_parking, until_ping))
-      } else {
-        park(edit meter, edit link, edit connection, edit parking)
+        await_request(edit connection, newest, min(until_parking, until_ping), may_park)
+        continue
       }
 
+      left_at = copy meter.position
+      park(edit meter, edit link, edit connection, edit parking)
+      if meter.position != left_at { last_turn = none }  // There's no setup left to pause for.
       continue
     }
 
@@ -161,7 +169,7 @@ pub fn serve(edit connection: Connection, edit meter: Meter, timing: Timing) {
       last => schedule.pause(line, plan, last, Clock.monotonic(), timing.linger, timing.max_wait)
     ) else 0s
     if pause > 0s {
-      await_request(edit connection, newest, min(pause, until_ping))
+      await_request(edit connection, newest, min(pause, until_ping), may_park)
       continue
     }
 
@@ -199,11 +207,17 @@ fn end_hold(hold: Hold) {
 }
 
 // Waits as `await_request` does, but only while the hold lasts, and ends it if its time is up.
-fn await_holder(edit connection: Connection, newest: Ticket, hold: Hold, timeout: Duration) {
+fn await_holder(
+  edit connection: Connection,
+  newest: Ticket,
+  hold: Hold,
+  timeout: Duration,
+  may_park: Bool,
+) {
   claim before end_hold { last Clock.monotonic returned now and now >= hold.ends_at }
 
   time_left = max(hold.ends_at - Clock.monotonic(), 0s)
-  await_work(edit connection, newest, hold, min(time_left, timeout))
+  await_work(edit connection, newest, hold, min(time_left, timeout), may_park)
   if Clock.monotonic() >= hold.ends_at { end_hold(hold) }
 }
 
@@ -344,16 +358,28 @@ fn carry_out(
 }
 
 // Waits for a request that's later than `newest`, for up to `timeout`.
-fn await_request(edit connection: Connection, newest: Ticket, timeout: Duration) {
-  await_work(edit connection, newest, none, timeout)
+fn await_request(edit connection: Connection, newest: Ticket, timeout: Duration, may_park: Bool) {
+  await_work(edit connection, newest, none, timeout, may_park)
 }
 
-fn await_work(edit connection: Connection, newest: Ticket, hold: Hold?, timeout: Duration) {
-  connection.mark_idle()
+// A connection stays marked idle until the instrument's next reply, and with no script waiting, a
+// shutdown would cut it off in parking's first change. So while parking may follow, it isn't
+// marked, and this wait ends at a shutdown instead.
+fn await_work(
+  edit connection: Connection,
+  newest: Ticket,
+  hold: Hold?,
+  timeout: Duration,
+  may_park: Bool,
+) {
+  if not may_park { connection.mark_idle() }
   event = connection.wait_for_input_or(
     work_changed,
     timeout,
-    () => shared_state.read(Shared, state => state.has_changed_since(newest, hold)),
+    () => shared_state.read(
+      Shared,
+      state => state.has_changed_since(newest, hold) or (may_park and state.is_stopping),
+    ),
   )
 
   if event is :input { fail Broken.bad_reply }  // The instrument only speaks when it's spoken to.
