@@ -224,7 +224,7 @@ test "a rejected change is sent again next time, and an accepted one isn't" with
 }
 
 // A table in which x and y only change while the gate is at one of `shut_values`.
-fn dial_in_gated(shut_values: Str) {
+fn dial_in_gated(shut_values: Str, position: Str = "x=a y=a gate=open") {
   dial_in(
     """
       setting x 1 a b
@@ -233,7 +233,7 @@ fn dial_in_gated(shut_values: Str) {
       forbid x=a y=b gate=open
       forbid x=b y=a gate=open
       """,
-    "x=a y=a gate=open",
+    position,
   )
 }
 
@@ -1339,6 +1339,51 @@ test "an unclear reply to parking's change loses the instrument, as any other do
     expect_goodbye("meter", each("ok 2\n", "ok 1\nok 2\n"), "error bad-reply\n")
     expect receive("ann") == "error instrument-lost\n"
     expect parking_log(since) == []
+  })
+}
+
+test "parking goes around a rejected detour, even if it gives way in between" with scenarios {
+  gives_way = each(false, true)
+  with_parking(() => {
+    since = checkpoint()
+    dial_in_gated("left right", "x=b y=b gate=open")
+    expect receive("meter") == "set 1 gate=left\n"
+    if gives_way { expect post("ann", "set x=b y=b\nhold 1\n") == "ok\n" }
+    expect send("meter", "rejected 1 jammed\n") == "set 2 gate=right\n"
+    expect send("meter", "ok 2\n") == "set 3 x=a\n"
+    expect send("meter", "ok 3\n") == "set 4 y=a\n"
+    expect send("meter", "ok 4\n") == "set 5 gate=open\n"
+    expect send("meter", "ok 5\n") == ""
+    expect parking_log(since) == [parked]
+  })
+}
+
+test "parking ends when it runs out of detours, or three are rejected, and then forgets them"
+    with scenarios {
+  (shut_values, tries) = each([("1", 1), ("1 2 3 4", 3)])
+  with_parking(() => {
+    since = checkpoint()
+    dial_in_gated(shut_values, "x=b y=b gate=open")
+    var command = receive("meter")
+    for n in 1..=tries {
+      expect command == "set {n} gate={n}\n"
+      command = send("meter", "rejected {n} jammed\n")
+    }
+
+    expect command == ""
+    expect parking_log(since) == ["couldn't park the instrument: it rejected gate={tries}: jammed"]
+    expect post("ann", "set x=b y=b\nmeasure\n") == "ok\n"
+    expect_measured("ann", tries + 1)
+    expect receive("meter") == "set {tries + 2} gate=1\n"
+  })
+}
+
+test "a request doesn't wait for parking's next route" with scenarios {
+  with_parking(() => {
+    dial_in_gated("left right", "x=b y=b gate=open")
+    expect receive("meter") == "set 1 gate=left\n"
+    expect post("ann", "set x=b y=b\nmeasure\n") == "ok\n"
+    expect send("meter", "rejected 1\n") == "measure 2\n"
   })
 }
 

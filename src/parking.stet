@@ -4,7 +4,9 @@ part of turns
 // The parking that follows one use of the instrument. The next use starts another.
 data Parking {
   since: MonotonicTime,
-  delay: Duration?,  // It's none once this is done or given up, and without --park-after.
+  delay: Duration?,          // It's none once this is done or given up, and without --park-after.
+  avoid: List<Choice> = [],  // The detours that were rejected.
+  last_rejection: LogLine? = none,
 }
 
 fn Parking.is_pending(self) -> Bool { @delay is not none }
@@ -19,7 +21,7 @@ fn Parking.give_up(edit self, why: LogLine) {
   Log.line("couldn't park the instrument: {why}")
 }
 
-// If it gives way, the parking is still due.
+// Tries one route. If that gives way, or a detour on it is rejected, the parking is still due.
 fn park(edit meter: Meter, edit link: Link, edit connection: Connection, edit parking: Parking) {
   check_silence(edit connection)
   var defaults = Setup()
@@ -33,8 +35,8 @@ fn park(edit meter: Meter, edit link: Link, edit connection: Connection, edit pa
     return parking.give_up("its defaults are forbidden")
   }
 
-  found = find_way(meter, defaults) catch why {
-    return parking.give_up(match why {
+  found = find_way(meter, defaults, parking.avoid) catch why {
+    return parking.give_up(parking.last_rejection else match why {
       :unreachable => "its defaults are unreachable"
       :too_hard => "a route to its defaults is too hard to find"
     })
@@ -44,7 +46,11 @@ fn park(edit meter: Meter, edit link: Link, edit connection: Connection, edit pa
   for step in way.steps {
     if not is_idle() { return }
     if meter.change(edit link, edit connection, step) is :rejected(reason) {
-      return parking.give_up("it rejected {step.setting}={step.value}: {reason}")
+      rejection: LogLine = "it rejected {step.setting}={step.value}: {reason}"
+      parking.avoid.push(step)
+      parking.last_rejection = rejection
+      if not may_go_around(step, defaults, parking.avoid) { parking.give_up(rejection) }
+      return
     }
   }
 
@@ -54,9 +60,9 @@ fn park(edit meter: Meter, edit link: Link, edit connection: Connection, edit pa
 }
 
 // A search can be long, so it gives way too, and then this returns none.
-fn find_way(meter: Meter, defaults: Setup) -> Route? fails NoRoute {
+fn find_way(meter: Meter, defaults: Setup, avoid: [Choice]) -> Route? fails NoRoute {
   tasks.cancel_when(
-    () => cores.compute(() => route.plan(meter.catalog, meter.position, defaults)),
+    () => cores.compute(() => route.plan(meter.catalog, meter.position, defaults, avoid)),
     () => { _ = work_changed.wait_until(forever, () => not is_idle()) },
   )
 }

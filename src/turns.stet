@@ -338,7 +338,7 @@ fn carry_out(
 
     :rejected(step, _) = outcome else return outcome
     avoid.push(step)
-    if wanted[step.setting] == step.value or avoid.size == max_routes_per_turn { return outcome }
+    if not may_go_around(step, wanted, avoid) { return outcome }
 
     other = run_search(
       () => route.plan(meter.catalog, meter.position, wanted, avoid)
@@ -355,6 +355,11 @@ fn carry_out(
     if not is_in_time { return outcome }
     steps = other.steps
   }
+}
+
+// Whether to look for another route, once `rejected` has been added to `avoid`.
+fn may_go_around(rejected: Choice, wanted: Setup, avoid: [Choice]) -> Bool {
+  wanted[rejected.setting] != rejected.value and avoid.size < max_routes_per_turn
 }
 
 // Waits for a request that's later than `newest`, for up to `timeout`.
