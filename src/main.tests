@@ -1636,6 +1636,46 @@ test "a series that's broken by time, rejections or lost connections always show
   })
 }
 
+// Scripts come and go at uneven times, so their requests meet parking at each of its steps.
+fn play_visitor(index: Int, seed: u64, rounds: Int) {
+  var rng = random.new(seed * 10 + u64(index))
+  for round in 0..rounds {
+    wait(1ms * rng.below(2000))
+    play_script("script-{index}", index + round, 1)
+  }
+}
+
+test "parking among several scripts never leads to a wrong or an unsafe setup" with scenarios {
+  seed = u64(each(0..6))
+  with_options("--park-after {each("50us", "150ms")}", () => {
+    since = checkpoint()
+    dial_in()
+    (troubles, _) = tasks.all(
+      () => play_meter(seed, true),
+      () => tasks.map_index(3, i => play_visitor(i, seed, 6)),
+    )
+    expect troubles > 0 and parking_log(since).has(parked)
+  })
+}
+
+test "parking comes between holds and never into one, in any order of tasks" with scenarios {
+  with_options("--park-after 1ms", () => {
+    since = checkpoint()
+    dial_in()
+    (_, counts) = simulate(
+      only: [],
+      () => tasks.all(
+        () => play_meter(0, false, is_counted: true),
+        () => tasks.map_index(3, i => {
+          wait(1500ms * i)
+          play_series("script-{i}", i, 9000)
+        }),
+      ),
+    )
+    expect counts == [4, 4, 4] and parking_log(since).has(parked)
+  })
+}
+
 // ## Stopping
 
 test "at a shutdown, the turn in progress finishes and the rest are told" with scenarios {

@@ -11,15 +11,18 @@ fn first_port() -> net.Port { settings.port("PORT") else panic("PORT isn't set")
 
 // Runs `work` while the relay is listening, and then expects the relay to stop cleanly.
 pub fn with_relay<E>(max_wait: Duration, work: fn() fails E) {
+  with_options(["--max-wait", "{max_wait}"], work)
+}
+
+pub fn with_options<E>(options: [Text], work: fn() fails E) {
   program = Env.get("PROGRAM") else panic("PROGRAM isn't set")
-  command = exec.any_program(program, [
+  addresses: List<Text> = [
     "--scripts",
     "127.0.0.1:{first_port()}",
     "--instrument",
     "127.0.0.1:{first_port() + 1}",
-    "--max-wait",
-    "{max_wait}",
-  ])
+  ]
+  command = exec.any_program(program, addresses + options)
   :started(server) = exec.start(command, exec.Start { output: :pipe, error: :inherit })
     else panic("the server didn't start")
   output = Exec.stream(server, :output) else panic("the server has no output")

@@ -32,10 +32,10 @@ fn words_of(values: [Int]) -> Text {
   List.filled_by(values.size, i => "s{i}={values[i]}").join(" ")
 }
 
-// Its reading is its settings.
-fn play_instrument(edit instrument: Peer, rules: [Rule]) {
+// Its reading is its settings. If it's to be parked, it goes on until it's back at its defaults.
+fn play_instrument(edit instrument: Peer, rules: [Rule], is_parked: Bool) {
   var values = List.filled(setting_count, 0), readings = 0
-  while readings < 2 * script_count {
+  while readings < 2 * (script_count + 1) or (is_parked and values.any(value => value != 0)) {
     line = instrument.receive()
     match line.words().list() {
       ["set", number, choice] => {
@@ -79,11 +79,11 @@ fn play_script(index: Int) {
   for _ in 0..(line_count else panic("no table")) { _ = script.receive() }
 }
 
-fn main() {
+fn share_largest_table(options: [Text], is_parked: Bool) {
   values = List.filled_by(value_count, value => "{value}").join(" ")
   var lines = List.filled_by(setting_count, i => "setting s{i} {i % 7} {values}\n").join("")
   rules = make_rules(edit lines)
-  relay.with_relay(2m, () => {
+  relay.with_options(options, () => {
     var instrument = relay.connect_instrument()
     if instrument.exchange("{lines}ready {words_of(List.filled(setting_count, 0))}") != "ok" {
       panic("the table wasn't taken")
@@ -91,8 +91,16 @@ fn main() {
 
     // The scripts read the table last, so the instrument's socket stays open until they're done.
     _ = tasks.all(
-      () => play_instrument(edit instrument, rules),
-      () => tasks.map_index(script_count, index => play_script(index)),
+      () => play_instrument(edit instrument, rules, is_parked),
+      () => {
+        _ = tasks.map_index(script_count, index => play_script(index))
+        play_script(0)  // This one leaves no setting at its default.
+      },
     )
   })
+}
+
+fn main() {
+  share_largest_table(["--max-wait", "2m"], is_parked: false)
+  share_largest_table(["--max-wait", "2m", "--park-after", "1ms"], is_parked: true)
 }

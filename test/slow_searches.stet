@@ -76,7 +76,28 @@ fn reach_limit_during_searches() {
   if last.receive() != "error instrument-lost" { panic("an overdue request waited for searches") }
 }
 
+// Parking's search is timed once it's left alone, and a request mustn't have waited for much of it.
+fn ask_during_parking_search() {
+  (lines, _) = slow_table().cut_last('\n')
+  gates = List.filled_by(group_count, g => "gate{g}=open").join(" ")
+  var instrument = relay.connect_instrument()
+  if instrument.exchange("{lines}\nready p=a q=a {gates} {far_setup()}") != "ok" {
+    panic("the table wasn't taken")
+  }
+
+  _ = tasks.sleep(30ms)
+  asked_at = Clock.monotonic()
+  _script = ask(far_setup())
+  if instrument.receive() != "measure 1" { panic("parking didn't give way") }
+  read_at = Clock.monotonic()
+  if not instrument.exchange("reading 1 5").starts_with("set 2 ") { panic("it wasn't parked") }
+  if read_at - asked_at > (Clock.monotonic() - read_at) / 2 {
+    panic("a request waited for parking's search")
+  }
+}
+
 fn main() {
   relay.with_relay(10s, hang_up_during_searches)
   relay.with_relay(250ms, reach_limit_during_searches)
+  relay.with_options(["--park-after", "1ms"], ask_during_parking_search)
 }
