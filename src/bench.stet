@@ -192,7 +192,13 @@ pub fn Bench.has_changed_since(self, newest: Ticket, hold: Hold?) -> Bool {
 }
 
 // Whether nobody is waiting or holding, and the relay isn't stopping.
-pub fn Bench.is_idle(self) -> Bool { @waiting.is_empty() and @hold is none and not @is_stopping }
+pub fn Bench.is_idle(self) -> Bool {
+  claim if result {
+    @hold is none and not @is_stopping and every ticket: Ticket { not @waiting.has(ticket) }
+  }
+
+  tickets_in(@waiting).is_empty() and @hold is none and not @is_stopping
+}
 
 // ## Holds
 

@@ -18,6 +18,10 @@ import ./turns { Timing }
 claim never uses link.Link.change except [meter.Meter.change]
 claim never uses link.Link.measure except [meter.Meter.measure]
 
+// A change is either for a script, or parking's.
+claim never uses meter.Meter.change except [meter.Meter.set_up, turns.park]
+claim never uses turns.park except [turns.serve]
+
 // The record of its settings starts from what the instrument says as it dials in.
 claim never uses meter.Meter.new except [instrument.read_table]
 

@@ -23,6 +23,25 @@ fn Parking.give_up(edit self, why: LogLine) {
 
 // Tries one route. If that gives way, or a detour on it is rejected, the parking is still due.
 fn park(edit meter: Meter, edit link: Link, edit connection: Connection, edit parking: Parking) {
+  // Each change comes after a look of its own, later than the search, that found the bench idle.
+  claim before Link.change {
+    last Bench.is_idle returned true
+      and (after Link.change returned _ { Bench.is_idle called })
+      and after find_way returned _ { Bench.is_idle called }
+  }
+
+  // It measures nothing, and leaves the line, the answers and the hold alone.
+  claim never uses Link.measure
+  claim never uses shared_state.change
+
+  // It neither restarts the count nor alters its length.
+  claim meter.used_at == old meter.used_at
+  claim parking.delay is none or parking.delay == old parking.delay
+
+  // No change follows one that was rejected, or had no clear reply.
+  claim before Link.change { Link.change never returned :rejected(_) }
+  claim if succeeds { Link.change never failed }
+
   check_silence(edit connection)
   var defaults = Setup()
   meter.catalog.fill_defaults(edit defaults)

@@ -98,6 +98,19 @@ pub fn serve(edit connection: Connection, edit meter: Meter, timing: Timing) {
     }
   }
 
+  // Parking is only taken up while nobody is waiting or holding. So once it has given way, it
+  // doesn't go on until the line is empty.
+  claim before park {
+    last Bench.line(state) returned requests and requests.is_empty() and state.hold is none
+  }
+
+  // It needs the option, and all of that time since the last use that's on record.
+  claim before park(meter: parked) {
+    timing.park_after is some(delay)
+      and last Clock.monotonic returned now
+      and now - parked.used_at >= delay
+  }
+
   // A turn is for a request in line, and its outcome goes to that ticket before the next turn.
   claim before take_turn(request: served) {
     last Bench.line returned requests and any waiting in requests { identical(waiting, served) }
@@ -119,6 +132,8 @@ pub fn serve(edit connection: Connection, edit meter: Meter, timing: Timing) {
   var parking = Parking { since: meter.used_at, delay: timing.park_after }
   while not listener.is_draining() {
     invariant after carry_out returned _ { Bench.answer called }
+    invariant after Bench.line returned _ { Connection.wait_for_input_or called }
+    invariant parking.delay is none or parking.delay == timing.park_after
 
     if parking.since != meter.used_at {
       parking = Parking { since: meter.used_at, delay: timing.park_after }
