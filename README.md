@@ -3,7 +3,7 @@
 A relay that lets several scripts each believe they own one laboratory instrument. It remembers each
 script's settings, and restores them in a safe order before that script's measurements. Closer setups
 go first, until someone has waited too long. A script can also hold the instrument for a series of
-readings.
+readings. An idle instrument can be parked at its defaults.
 
 ## Try it
 
@@ -41,8 +41,31 @@ To take a dark and a light reading with nobody in between, hold the instrument, 
 | `--max-hold` | 60s | The longest that a script may ask to hold the instrument. |
 | `--linger` | 100ms | How long a setup is kept after a reading, in case its script measures again. |
 | `--reply-timeout` | 30s | How long the instrument has to reply, on top of a change's time. Raise it for long measurements. |
+| `--park-after` | never | How long the instrument may go unused before it's put back to its defaults. It has to be more than 0s. |
 
 There's no sign-in or encryption, so use addresses that only the laboratory can reach. Nothing is saved.
+
+## Parking
+
+The instrument stays as the last script left it, which can mean an open shutter all night. With
+`--park-after 10m`, parking is due ten minutes after the instrument dialed in, or last answered a change
+or a measurement that a script asked for. Nothing else restarts the count, not even a ping or a refused
+`measure`.
+
+Once it's due and nobody is waiting or holding, the relay brings the instrument to the defaults in its
+present table. It takes the route that a measurement would, also around a rejected detour, and measures
+nothing. Scripts keep their settings, and are told nothing.
+
+Parking gives way to a `measure`, a `hold` or SIGTERM: the change under way is finished, and the rest
+are dropped. If the request doesn't use the instrument, parking goes on afterward.
+
+If the defaults can't be reached, or one of them is rejected, the instrument stays where it got to until
+the count has restarted and run out again. The log has a line for each outcome:
+
+    parked the instrument at its defaults
+    couldn't park the instrument: it rejected shutter=closed: stuck
+
+An instrument that's at its defaults already is sent nothing, and nothing is logged.
 
 ## The protocol
 
@@ -169,6 +192,14 @@ trying, since its old connection may not have been dropped yet. demo/meter.py is
 - A holder's route, first or second, is only begun if, by its planned time, it ends within the hold.
 - That a hold ends when it should, and no sooner, is only tested.
 
+*Parking*
+- Parking measures nothing, and changes no script's settings, request, answer or hold.
+- Before each of its changes, the relay has looked again, and found nobody waiting or holding, and no
+  stop on record. So a request in line waits for one of them at most. That a search gives way, and that
+  SIGTERM lets the change under way finish, are only tested.
+- It only begins with `--park-after`, and once that long has passed since the last use on record. What
+  counts as a use, and that parking ever begins, are only tested.
+
 These proofs take Stet's sockets, clock and shared state on trust, and the instrument at its word.
 
 **Checked on every call,** by checks that are proved to come before the command is sent
@@ -188,6 +219,9 @@ If one fails, the relay hangs up on the instrument. That's only tested, by givin
 - Several holders at once, with broken series, and that no pause follows a hold.
 - That a close setup still goes first behind a hold that's too long to pass.
 - An instrument that comes back with a table that drops, adds or forbids something.
+- That parking ends at the defaults, goes around rejected detours, isn't repeated after a failure, and
+  logs one line. Parking among several scripts and holders, with a flaky instrument.
 - That the options take effect, and timeouts, pings and shutdown.
 - That a line which has arrived before a command is never taken as its reply.
-- 300 scripts on the largest table, and 300 that each send a series ahead, through the built program.
+- 300 scripts on the largest table, with and without parking, and 300 that each send a series ahead,
+  through the built program.
