@@ -133,6 +133,7 @@ pub fn serve(edit connection: Connection, edit meter: Meter, timing: Timing) {
   while not listener.is_draining() {
     invariant after carry_out returned _ { Bench.answer called }
     invariant after Bench.line returned _ { Connection.wait_for_input_or called }
+    invariant Link.change never failed  // A search doesn't always find this by itself.
     invariant parking.delay is none or parking.delay == timing.park_after
 
     if parking.since != meter.used_at {
