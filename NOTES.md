@@ -103,5 +103,6 @@
 - Defaults that the table itself forbids can't be reached, so nothing is sent.
 - Parking doesn't wait for `--linger`. Once it has moved the instrument, there's no pause for the
   script that measured last, since its setup is gone.
-- At SIGTERM, parking's change under way has three seconds to finish, and no other begins.
+- At SIGTERM, parking's change under way has three seconds to finish, and no other begins. While
+  parking is still to come, a ping that's under way gets those three seconds too.
 - If the instrument is lost during parking, the log only says that it's gone.
