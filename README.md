@@ -145,79 +145,82 @@ trying, since its old connection may not have been dropped yet. demo/meter.py is
 
 ## What's proved, checked and tested
 
+A *request* is a `measure` or a `hold`. It joins the line once its script's earlier commands have been
+answered, and its wait counts from then. The *limit* is `--max-wait`. The *record* is what the relay
+knows of the instrument's settings.
+
+**Checked on every call,** by checks that are proved to come before the command is sent
+- No change leads from the record to a forbidden combination, or to a value that isn't in the table.
+- A measurement is only taken, or a hold begun, when the record has exactly the request's settings.
+
+If a check fails, the relay hangs up on the instrument. That's only tested, by giving it bad routes.
+
 **Proved**
 
+These proofs take Stet's sockets, clock and shared state on trust, and the instrument at its word. They
+also rely on two jobs that are only tested: reading the scripts' commands, the table and the `ready`
+line, and working out a route and its planned time.
+
 *Your setup*
-- A request holds each value that its script last `set`, unless a `reset` came since. Its other values
-  are defaults, from a table that the script has met. From one request to the next, a value only
-  changes by that script's own command. Reading the commands from the connection is only tested.
-- A command that meets a table gives the script a value for each of that table's settings, and a
-  command changes no value that it doesn't name, unless it's `reset`.
-- A request never changes while it's in line.
+- Your request has each value that you last `set`, unless you've sent `reset` since. Its other values
+  are the instrument's defaults.
+- From one request to the next, a value only changes by your own `set` or `reset`. That goes for a
+  default too, even if the instrument comes back with another.
+- Your request never changes while it's in line.
 
 *Your answer*
-- A request gets at most one answer, and an outcome is kept for the request that it's about alone.
-- A script only looks at its own answer, and each command gets one reply before the next is read.
-- A reading is the text of the instrument's reply, by number, to the `measure` of that request.
-- When the instrument's place is freed, every request in line is given an answer. That it's freed when
-  the instrument is lost or the relay stops, that a turn ever comes, and that a waiting script is woken
-  and told in time, are only tested.
+- Each command gets one reply before the next is read, and a request gets at most one answer.
+- A reading, a failed measurement or a rejection only goes to the request that it's about.
+- Your reading is the text of the instrument's reply to the `measure` that was sent for you.
+- When the relay lets go of the instrument, every request in line is given an answer. That it lets go
+  when the instrument is lost or the relay stops, that your turn ever comes, and that you're told your
+  answer in time, are only tested.
 
 *The instrument*
 - The line that's sent for a change names the change that was checked, and nothing else. No two
   commands on a connection have the same number.
-- Only `ok` with that command's number accepts a change. The relay's record of the settings takes on a
-  change exactly when it's accepted. Reading the table and the `ready` line is only tested.
-- Once a change on a route is rejected, that route ends with no measurement.
+- The record takes on a change exactly when the instrument replies `ok` with that command's number.
+- Once a change on a route is rejected, no measurement is taken by that route.
 - After a change that got no clear reply, no other command is sent on that connection.
 
 *Your wait*
-- Each turn is picked from the whole line, in order of arrival. If a request has waited for the limit
-  by then, no later one gets the turn. The time that the search for a route took counts too. A hold is
-  one turn.
-- Neither a pause nor the time allowed for comparing routes is set to run past the limit of anyone in
-  line. That the comparison stops then is only tested.
-- A hold is only picked ahead of older requests if its planned changes and all of its time end within
-  their limits.
-- After a rejected detour, another route is only taken if, by its planned time, it ends within the limit
-  of everyone that the turn passed. For a hold, all of its time counts too.
+- If you've waited for the limit when a turn is picked, no later request gets that turn. Time spent
+  searching for routes counts as waiting. A whole hold is one turn.
+- Neither a `--linger` pause nor the time allowed for comparing routes is set to run past your limit.
+  That the comparison stops in time is only tested.
+- The rule that picks a turn only lets a later request pass you if its planned changes, and all of its
+  time if it's a hold, end within your limit. That the relay then follows that pick is only tested.
+- If a turn that passed you has a detour rejected, it only takes another route if that too is planned to
+  end within your limit, with all of its time if it's a hold.
 
 *Your hold*
-- While the relay has a hold on record, the instrument is only changed and read for measurements that
-  were asked for in that hold. Only the script that asked for a hold can ask for one of those.
-- From a script's `hold` to its `release`, each of its measurements is asked for in a hold of its own,
-  or refused. It's only accepted before that hold's time is up, and only begun in that hold.
-- A hold only begins on its own turn, which measures nothing. It's recorded for as long as was asked,
-  is never extended or replaced, and doesn't outlast the instrument's place.
-- A holder's route, first or second, is only begun if, by its planned time, it ends within the hold.
+- Until the relay ends your hold, the instrument is only changed and read for your measurements in it.
+- Between your `hold` and your `release`, each `measure` is either part of a hold of yours, or refused.
+  It's only accepted before that hold's time is up, and only begun in that hold.
+- A hold only begins on its own turn, which measures nothing. It's granted for as long as you asked, is
+  never extended or replaced, and ends when the relay lets go of the instrument.
+- A route in your hold, even a second try, is only begun if it's planned to end within the hold.
 - That a hold ends when it should, and no sooner, is only tested.
 
 *Parking*
 - Parking measures nothing, and changes no script's settings, request, answer or hold.
-- Before each of its changes, the relay has looked again, and found nobody waiting or holding, and no
-  stop on record. So a request in line waits for one of them at most. That a search gives way, and that
-  SIGTERM lets the change under way finish, are only tested.
-- It only begins with `--park-after`, and once that long has passed since the last use on record. What
-  counts as a use, and that parking ever begins, are only tested.
-
-These proofs take Stet's sockets, clock and shared state on trust, and the instrument at its word.
-
-**Checked on every call,** by checks that are proved to come before the command is sent
-- No change leads from the recorded settings to a forbidden combination, or to a value that isn't in
-  the table.
-- A measurement is only taken, or a hold begun, when the recorded settings are exactly those of the
-  request.
-
-If one fails, the relay hangs up on the instrument. That's only tested, by giving it bad routes.
+- Before each of its changes, the relay looks again, and only goes on if nobody is waiting or holding
+  and it hasn't been told to stop. So once your request is in line, it waits for one of them at most.
+  That parking's search for a route gives way too, and that SIGTERM stops parking after the change
+  under way, are only tested.
+- Parking only begins with `--park-after`, and once that long has passed since the last use that the
+  relay noted. What it notes as a use, and that parking ever begins, are only tested.
 
 **Only tested**
-- Routes are found when they exist, and are the quickest, even around a rejected detour. They're
-  compared with a plain search on thousands of small tables, and on some with hundreds of values that
-  the rules treat alike. Where there are too many orders to compare, any safe route is taken.
+- A route is found if there is one, unless the search gives up with `too-hard`, which 16 settings that
+  are tied together can cause. It's the quickest, even around a rejected detour, unless there are too
+  many orders to compare. Then any safe route is taken. Routes are compared with a plain search on
+  thousands of small tables, and on some with hundreds of values that the rules treat alike.
 - The closest setup goes first, even in a long line, and `unreachable` goes to the script it's about.
 - Several scripts at once, with an instrument that rejects changes and hangs up partway.
 - Several holders at once, with broken series, and that no pause follows a hold.
 - That a close setup still goes first behind a hold that's too long to pass.
+- That any command fixes a script's defaults, if there's an instrument.
 - An instrument that comes back with a table that drops, adds or forbids something.
 - That parking ends at the defaults, goes around rejected detours, isn't repeated after a failure, and
   logs one line. Parking among several scripts and holders, with a flaky instrument.
