@@ -43,3 +43,52 @@ The ticket, README.md or NOTES.md allows each of these, but they could hurt a us
 6. **Whoever dials in first is the instrument.** After the meter dropped, a stranger dialed in with
    its settings and none of its rules. The meter got `error already-connected`, and a script that had
    stayed connected got the stranger's reading, with no sign that anything had changed.
+
+## 2027-01-08, at 6eadd1c
+
+**One small bug, at shutdown.** No wrong reading or unsafe change was seen. This review looked where the
+last one didn't, again on the built relay:
+- 287,000 random commands from three scripts, each reply compared with a model of the protocol. The
+  instrument rejected values, and came back with another table over 5,000 times.
+- The order of 3,800 turns in real time, with holds, pauses and parking. No turn that passed a request
+  ran past its limit, and each hold lasted as long as it should.
+- 3.4 million measurements, a third of them with readings of 16 KB. Memory stayed at 3 MB.
+- Both addresses full during a 100 s measurement, and a new dial-in while scripts had every place.
+  Nobody who was connected lost their place.
+- Floods of `table`, `show` and blank lines beside a script that measures, a script that dies with 5,000
+  measurements sent ahead, lines that resemble HTTP, and an address that's in use.
+- Shutdowns with 3,000 scripts in line, and during a turn whose script has closed or reset its connection.
+
+### Bugs
+1. **A shutdown can hang up on the instrument in the middle of a change, without its three seconds.**
+   - *Input:* Start the relay with no options, and connect demo/meter.py. A script sends
+     `set filter=dark` and `measure` together, and quits 100 ms later without reading its `ok`, which
+     resets its connection. After another 100 ms, the relay gets SIGTERM or SIGINT.
+   - *Right answer:* The relay waits for the filter, which needs 0.8 s more. NOTES.md says that at
+     SIGTERM "the turn in progress has three seconds to finish", and makes no exception for a script
+     that has left.
+   - *What it did:* It hung up and exited after 0.07 s, with the filter still moving, in every try. A
+     `hold` does the same. It does wait if the turn has reached its second change, if another script is
+     in line, or if `--park-after` is set. No script gets a wrong answer, but an adapter that stops
+     when it's hung up on would leave the change half made.
+
+### For the owner to decide
+README.md or NOTES.md allows the first two. These are beside the six above, and the worst is first.
+
+1. **"Any safe route" can take 20 minutes where a quarter of a second would do.** The table has
+   `setting lamp 600000 on off`, `setting shutter 50 open closed`, x and y (`10 a b`), and 14 channels
+   (`10 off on`). It forbids x and y to differ with `lamp=on shutter=open`, and each channel to be on
+   with `lamp=off shutter=closed`. From the defaults, a script measures with x=b, y=b and every channel
+   on. With 13 channels, the relay closes the shutter as its detour, and the route takes 250 ms. With
+   14, it turns the lamp off and on again, which takes 1,200 s by the table. Nobody else gets a turn
+   meanwhile, and neither the script nor the log is told. Should the fallback still avoid slow settings?
+2. **A change that's slower than `--max-wait` undoes the favoring of close setups.** Two scripts each take
+   ten readings of 0.1 s, at different values of one filter wheel, with the default options. The second
+   starts just after the first. With a wheel of 8 s, both were done in 18 s, after 2 changes. With one
+   of 11 s, they took 222 s and 20 changes, since each became overdue during the other's change. That
+   follows from rule 4, but nothing warns of it. Should README.md say to set `--max-wait` well above the
+   slowest route, or the relay log a table that has a slower change?
+3. **The example adapter gives up where README.md says to keep trying.** demo/meter.py calls itself a
+   model for a real adapter, but exits at `error already-connected`. An instrument that hung up and
+   dialed again at once got that error 8 times in 3,000, so a copy of it could stay away until someone
+   restarts it.
