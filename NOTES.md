@@ -1,11 +1,7 @@
 # Notes
 
 ## Open questions
-- **Does a hold keep the instrument from being parked?** It does, though the ticket only says that
-  nobody may be waiting. Rule 7 outranks it. A hold doesn't restart the count by itself, so parking
-  may begin the moment that the hold ends.
-- **Is a line logged when the instrument is at its defaults already?** None is, since the relay
-  hasn't parked it. So a line in the log always means that it was moved, or couldn't be.
+None.
 
 ## Rules that must always hold
 1. My measurement is taken under exactly the settings that I last asked for, or not at all.
@@ -95,6 +91,10 @@
 - The count restarts when the instrument dials in, and at each answer to a script's change or
   measurement, even `rejected` or `failed`. A hold's changes count. Nothing else does: not a ping,
   parking's own changes, a request that's refused or has no route, or a hold that changes nothing.
+- A held instrument isn't parked. A hold doesn't restart the count by itself, so parking may begin
+  the moment that the hold ends.
+- Nothing is logged when the instrument is at its defaults already. So a line in the log always
+  means that it was moved, or couldn't be.
 - Parking that gave way is still due, unless the count has restarted. It goes on as soon as nobody
   is waiting or holding, and logs nothing until it's done or has failed.
 - A search for parking's route is dropped too when a request joins the line.
