@@ -1408,6 +1408,91 @@ test "a pause is kept if parking had nothing to change" with scenarios {
   })
 }
 
+// Accepts each change but the `stuck` ones, until the relay falls silent. Returns all that it got.
+fn play_changes(stuck: Str, first_reply: Str = "") -> Text {
+  var changes = List<Text>(), reply = "{first_reply}"
+  loop {
+    match exchange("meter", reply, 2s).words().list() {
+      [] => return changes.join(" ")
+      ["set", number, choice] => {
+        changes.push(choice)
+        reply = if stuck.words().has(choice) {
+          "rejected {number} stuck\n"
+        } else {
+          "ok {number}\n"
+        }
+      }
+      words => panic("not a change: {words}")
+    }
+  }
+}
+
+fn stuck_log(choice: Str) -> List<Text> {
+  ["couldn't park the instrument: it rejected {choice}: stuck"]
+}
+
+test "a stuck filter doesn't keep parking from closing the shutter" with scenarios {
+  with_parking(() => {
+    since = dial_in_at("setting filter 10 clear dark\n{shutter_only}", "filter=dark shutter=open")
+    expect play_changes("filter=clear") == "filter=clear shutter=closed"
+    expect parking_log(since) == stuck_log("filter=clear")
+  })
+}
+
+test "defaults that can't be reached don't keep parking from closing the shutter" with scenarios {
+  (rules, why) = each([
+    ("forbid a=on b=off\nforbid a=off b=on", "unreachable"),
+    ("forbid a=off\nforbid b=off", "forbidden"),
+  ])
+  with_parking(() => {
+    since = dial_in_at("{slow_pair}\n{shutter_only}\n{rules}", "a=on b=on shutter=open")
+    expect play_changes("") == "shutter=closed"
+    expect parking_log(since) == ["couldn't park the instrument: its defaults are {why}"]
+  })
+}
+
+// x and y may only differ while the shutter is open.
+const shuttered_pair = """
+  setting x 10 a b
+  setting y 10 a b
+  setting shutter 10 closed open
+  forbid x=a y=b shutter=closed
+  forbid x=b y=a shutter=closed
+  """
+
+test "parking that fails closes a shutter that it opened, unless the way back is rejected"
+    with scenarios {
+  (stuck, changes, logged) = each([
+    ("x=a", "shutter=open x=a shutter=closed", "x=a"),
+    ("y=a", "shutter=open x=a y=a x=b shutter=closed", "y=a"),
+    ("y=a x=b", "shutter=open x=a y=a x=b", "y=a"),
+  ])
+  with_parking(() => {
+    since = dial_in_at(shuttered_pair, "x=b y=b shutter=closed")
+    expect play_changes(stuck) == changes
+    expect parking_log(since) == stuck_log(logged)
+  })
+}
+
+test "parking that has failed gives way to a request too" with scenarios {
+  with_parking(() => {
+    since = dial_in_at("setting filter 10 clear dark\n{slow_pair}", "filter=dark a=on b=on")
+    expect_command_at(since, 500ms, "set 1 filter=clear")
+    expect post("meter", "rejected 1 stuck\n") == "set 2 a=off\n"
+    expect post("ann", "set filter=dark a=on b=on\nmeasure\n") == "ok\n"
+    expect exchange("meter", "", 800ms) == ""
+    expect send("meter", "ok 2\n") == "set 3 a=on\n"
+    expect send("meter", "ok 3\n") == "measure 4\n"
+    expect post("meter", "reading 4 5\n") == ""
+    expect post("ann", "") == "reading 5\n"
+    expect parking_log(since) == []
+
+    // That restarted the count, so the filter is tried again.
+    expect play_changes("filter=clear") == "filter=clear a=off b=off"
+    expect parking_log(since) == stuck_log("filter=clear")
+  })
+}
+
 test "--park-after takes a length of time that's more than 0s" with scenarios {
   value = each("0s", "soon", "-1s")
   scenarios.run(main, autostart: false, () => {
