@@ -6,6 +6,8 @@ import server/scenarios {
 }
 import ./fixtures { light_meter }
 import ./peers { at_rest, dial_in, expect_goodbye, hang_up, post, receive, send }
+import ./setup { Choice }
+import ./worlds { World, numbers_of, random_world, words_of }
 
 fn with_relay(scene: fn()) { with_options("", scene) }
 
@@ -1491,6 +1493,79 @@ test "parking that has failed gives way to a request too" with scenarios {
     expect play_changes("filter=clear") == "filter=clear a=off b=off"
     expect parking_log(since) == stuck_log("filter=clear")
   })
+}
+
+// Plays an instrument that rejects changes at random, until the relay falls silent. Now and then
+// parking has to give way, to a hold that changes nothing. Returns where the instrument ended up,
+// and what it rejected.
+fn play_parking(world: World, start: [Int], edit rng: random.Rng) -> (List<Int>, List<(Int, Int)>) {
+  var position = copy start, rejected = List<(Int, Int)>(), reply = ""
+  loop {
+    line = exchange("meter", reply, 1s)
+    if line == "" { return (position, rejected) }
+    ["set", number, word] = line.words().list() else panic("not a change: {line}")
+    (setting, value) = word.cut('=')
+    step = Choice { setting, value: value else panic("not a choice") }
+    expect not rejected.has(numbers_of(step))
+    (next, _) = world.walk(position, [step])
+    if rng.below(4) == 0 {
+      rejected.push(numbers_of(step))
+      reply = "rejected {number}\n"
+    } else {
+      position = next
+      reply = "ok {number}\n"
+    }
+
+    if rng.below(4) == 0 {
+      _ = post("ann", "reset\nset {words_of(position)}\nhold 1\nrelease\n")
+    }
+  }
+}
+
+// Most small tables need no detour, so most of those are passed over.
+fn draw_parking(edit rng: random.Rng) -> (World, List<Int>) {
+  loop {
+    world = random_world(edit rng)
+    start = world.sizes.map(size => rng.below(size))
+    if not world.allows(start) or start.all(value => value == 0) { continue }
+    direct = List.filled_by(start.size, i => if start[i] == 0 { 0 } else { world.times[i] }).sum()
+    needs_detour = (world.least_times(start).get(start.map(_ => 0)) else 0) > direct
+    if needs_detour or rng.below(100) == 0 { return (world, start) }
+  }
+}
+
+test "however parking fails, it leaves nothing that it could put right" with scenarios {
+  set_time_limit(120s)
+  var rng = random.new(u64(each(0..4))), stranded = 0, failures = 0
+  with_parking(() => {
+    for _ in 0..100 {
+      (world, start) = draw_parking(edit rng)
+      since = dial_in_at(world.lines(), words_of(start))
+      (end, rejected) = play_parking(world, start, edit rng)
+      for i, value in end {
+        if value == 0 { continue }
+        var at_default = copy end
+        at_default[i] = 0
+        expect rejected.has((i, 0)) or not world.allows(at_default)
+        if value == start[i] { continue }
+
+        // Every way back for it needs a rejected change, or would leave another setting astray.
+        stranded += 1
+        for other, _ in world.least_times(end, rejected) {
+          expect any j in 0..end.size {
+            other[j] != 0 and other[j] != start[j] and (j == i or other[j] != end[j])
+          }
+        }
+      }
+
+      is_parked = end.all(value => value == 0)
+      expect parking_log(since).map(line => line == parked) == [is_parked]
+      if not is_parked { failures += 1 }
+      hang_up()
+    }
+  })
+
+  expect stranded > 0 and 20 < failures < 90
 }
 
 test "--park-after takes a length of time that's more than 0s" with scenarios {

@@ -1,5 +1,6 @@
 import random
 import ./fixtures { catalog_of, light_meter, setup_of }
+import ./worlds { World, numbers_of, random_world, words_of }
 
 fn steps_between(lines: Str, from: Str, to: Str) -> Text {
   rules = catalog_of(lines)
@@ -91,84 +92,6 @@ test "a route is found across the bands of a monochromator" {
 }
 
 // ## Against a plain model
-
-// A table in numbers. A position is one value for each setting, and -1 in a rule matches any.
-data World { sizes: List<Int>, times: List<Int>, rules: List<List<Int>> }
-
-fn random_world(edit rng: random.Rng) -> World {
-  sizes = List.filled_by(2 + rng.below(3), _ => 2 + rng.below(3))
-  least_named = 1 + rng.below(2)
-  rules = List.filled_by(rng.below(24), _ => sizes.map(size => if rng.below(3) == 0 {
-    -1
-  } else {
-    rng.below(size)
-  }))
-
-  World {
-    sizes,
-    times: sizes.map(_ => rng.below(4) * rng.below(4)),
-    rules: rules.filter(rule => rule.count(value => value >= 0) >= least_named),
-  }
-}
-
-fn words_of(values: [Int]) -> Text {
-  List.filled_by(values.size, i => if values[i] < 0 { "" } else { "s{i}={values[i]}" }).join(" ")
-}
-
-fn World.lines(self) -> Text {
-  settings = List.filled_by(
-    @sizes.size,
-    i => "setting s{i} {@times[i]} {List.filled_by(@sizes[i], value => "{value}").join(" ")}",
-  )
-
-  (settings + @rules.map(rule => "forbid {words_of(rule)}")).join("\n")
-}
-
-fn World.allows(self, position: [Int]) -> Bool {
-  not @rules.any(rule => every i in 0..rule.size { rule[i] < 0 or rule[i] == position[i] })
-}
-
-// The least time to each position that can be reached, found by improving until nothing improves.
-// No step sets one of the `barred` values, each a setting and a value.
-fn World.least_times(self, start: [Int], barred: [(Int, Int)] = []) -> Map<List<Int>, Int> {
-  var least = Map.of_pairs([(copy start, 0)])
-  loop {
-    before = copy least
-    for position, time in before {
-      for i, size in @sizes {
-        for value in 0..size {
-          var next = copy position
-          next[i] = value
-          is_better = time + @times[i] < (least.get(next) else Int.max_value())
-          if is_better and @allows(next) and not barred.has((i, value)) {
-            least[next] = time + @times[i]
-          }
-        }
-      }
-    }
-
-    if least == before { return least }
-  }
-}
-
-fn numbers_of(step: Choice) -> (Int, Int) {
-  setting = step.setting[1..].to_int() else panic("not a setting")
-  (setting, step.value.to_int() else panic("not a value"))
-}
-
-// Takes the steps, expecting each to be allowed, and returns where they end and how long they took.
-fn World.walk(self, start: [Int], steps: [Choice]) -> (List<Int>, Int) {
-  var position = copy start, time = 0
-  for step in steps {
-    (i, value) = numbers_of(step)
-    expect value < @sizes[i] and value != position[i]
-    position[i] = value
-    time += @times[i]
-    expect @allows(position)
-  }
-
-  (position, time)
-}
 
 // The worlds are small and crowded with rules, so that many routes need a detour or don't exist.
 test "a route is found whenever there is one, and it's safe and the quickest" {
