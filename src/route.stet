@@ -6,12 +6,19 @@ import ./setup { Choice, Setup }
 // `time` is what the table says that the steps take.
 pub data Route { steps: List<Choice>, time: Duration } where time >= 0s
 
-// Both setups have to be ones that the table has no problem with. The route makes no detour through
-// a value that's in `avoid`.
+// For each setting, the values that it may end at.
+pub type Goals = Map<Text, List<Text>>
+
+// Both setups have to be ones that the table has no problem with. The route makes no change that's
+// in `avoid`.
 pub fn plan(rules: Catalog, from: Setup, to: Setup, avoid: [Choice] = []) -> Route fails NoRoute {
+  plan_to_any(rules, from, Map.of_pairs(to.map((name, value) => (name, [value]))), avoid)
+}
+
+pub fn plan_to_any(rules: Catalog, from: Setup, to: Goals, avoid: [Choice]) -> Route fails NoRoute {
   var steps = List<Choice>(), time = 0s
   for names in linked_groups(rules) {
-    if names.any(name => from[name] != to[name]) {
+    if names.any(name => not to[name].has(from[name])) {
       steps.append(plan_group(rules, names, from, to, avoid))
     }
   }
@@ -53,7 +60,7 @@ fn plan_group(
   rules: Catalog,
   names: [Text],
   from: Setup,
-  to: Setup,
+  to: Goals,
   avoid: [Choice],
 ) -> List<Choice> fails NoRoute {
   // Values are numbered as they're met, so a setting's map also leads from a number to its value.
@@ -69,14 +76,12 @@ fn plan_group(
   var dials = List<Dial>()
   for i, name in names {
     setting = rules.settings[name]
-    values = setting.values.filter(
-      value => value == to[name] or not avoid.has(Choice { setting: name, value })
-    )
+    values = setting.values.filter(value => not avoid.has(Choice { setting: name, value }))
     stops = useful_stops(values, to[name], numbers[i])
     dials.push(Dial {
       change_time: setting.change_time,
       start: number_of(edit numbers[i], from[name]),
-      goal: number_of(edit numbers[i], to[name]),
+      goals: to[name].map(value => number_of(edit numbers[i], value)),
       stops: stops.map(value => number_of(edit numbers[i], value)),
     })
   }
@@ -86,10 +91,11 @@ fn plan_group(
 }
 
 // A value that no rule names is as good a place to wait as any other, so one of those is enough.
-fn useful_stops(values: [Text], goal: Text, named_by_rules: Numbers) -> List<Text> {
-  if not named_by_rules.has(goal) { return [goal] }
+fn useful_stops(values: [Text], goals: [Text], named_by_rules: Numbers) -> List<Text> {
+  ends = values.filter(value => goals.has(value))
+  if ends.first_where(value => not named_by_rules.has(value)) is some(end) { return [end] }
   harmless = values.first_where(value => not named_by_rules.has(value)) else return copy values
-  [goal, harmless]
+  ends + [harmless]
 }
 
 type Numbers = Map<Text, u32>

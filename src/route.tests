@@ -160,6 +160,46 @@ test "after a detour is rejected, the route is the quickest that doesn't use it"
   expect other_ways > 100 and third_ways > 100 and dead_ends > 100
 }
 
+test "with several values to end at, the route is the quickest to any of them" {
+  var rng = random.new(4), detours = 0, dead_ends = 0
+  for _ in 0..10_000 {
+    world = random_world(edit rng)
+    start = world.sizes.map(size => rng.below(size))
+    if not world.allows(start) { continue }
+
+    ends = world.sizes.map(size => [rng.below(size), rng.below(size)])
+    goals = Map.of_pairs(List.filled_by(ends.size, i => ("s{i}", ends[i].map(end => "{end}"))))
+    barred = rng.below(world.sizes[0])
+    avoid: List<Choice> = if barred == start[0] {
+      []
+    } else {
+      [Choice { setting: "s0", value: "{barred}" }]
+    }
+
+    least = world.least_times(start, avoid.map(numbers_of))
+      .filter((end, _) => every i in 0..end.size { ends[i].has(end[i]) })
+      .values()
+      .min()
+    route = plan_to_any(
+      catalog_of(world.lines()),
+      setup_of(words_of(start)),
+      goals,
+      avoid,
+    ) catch e {
+      expect e is :unreachable and least is none
+      dead_ends += 1
+      continue
+    }
+
+    (end, time) = world.walk(start, route.steps)
+    expect time == least and every i in 0..end.size { ends[i].has(end[i]) }
+    expect not route.steps.any(step => avoid.has(step))
+    if route.steps.any(step => not goals[step.setting].has(step.value)) { detours += 1 }
+  }
+
+  expect detours > 10 and dead_ends > 100
+}
+
 // The same world, with `copies` values of one setting in the place of each. The first copy of a
 // value keeps its number.
 fn World.widened(self, setting: Int, copies: Size) -> World {

@@ -1,8 +1,9 @@
 // Finds the quickest way to turn some dials, one at a time, past forbidden combinations. It's an A*
 // search over their positions. It knows settings and values only by number (route.stet).
 
-// A turn takes `change_time`, whichever of its `stops` the dial goes to.
-pub data Dial { change_time: Duration, start: u32, goal: u32, stops: List<u32> }
+// A turn takes `change_time`, whichever of its `stops` the dial goes to. It may end at any of its
+// `goals`.
+pub data Dial { change_time: Duration, start: u32, goals: List<u32>, stops: List<u32> }
 
 // One dial at one value.
 pub data Stop is Ordered { dial: Size, value: u32 }
@@ -38,7 +39,7 @@ pub fn Puzzle.solve(self) -> List<Stop> fails NoRoute {
 }
 
 // Two values of a dial are twins if they're forbidden beside the same stops of the other dials, as
-// the wavelengths in one band are. A route could use either, so only the goal or else the first is
+// the wavelengths in one band are. A route could use either, so only a goal or else the first is
 // kept, and the rules about the others go with them.
 fn Puzzle.without_twins(self) -> Puzzle {
   var forbidden_beside = Map<Stop, List<List<Stop>>>()
@@ -52,7 +53,7 @@ fn Puzzle.without_twins(self) -> Puzzle {
   var dials = copy @dials, kept = Set<Stop>()
   for i, edit dial in dials {
     var seen = Set<List<List<Stop>>>()
-    dial.stops.sort_by(value => value != dial.goal)
+    dial.stops.sort_by(value => not dial.goals.has(value))
     dial.stops.retain(value => {
       var beside = forbidden_beside.swap_remove(Stop { dial: i, value }) else []
       beside.sort()
@@ -102,11 +103,11 @@ fn Puzzle.search(self, aim: Aim) -> List<Stop> fails NoRoute {
   fail NoRoute.unreachable
 }
 
-// Each dial that isn't at its goal needs at least one more turn.
+// Each dial that isn't at a goal needs at least one more turn.
 fn Puzzle.lead(self, aim: Aim, position: [u32], index: Int, cost: Cost) -> Lead {
   var left = Cost {}
   for i, dial in @dials {
-    if position[i] != dial.goal { left = left.plus(Cost { time: dial.change_time, turns: 1 }) }
+    if not dial.goals.has(position[i]) { left = left.plus(Cost { time: dial.change_time, turns: 1 }) }
   }
 
   rank = match aim {
