@@ -14,6 +14,8 @@ None.
 8. Any reading that I get between my `hold` and my `release` was taken in that hold.
 9. Parking never changes my settings, and my next measurement is taken under them as ever.
 10. My request waits for one of parking's changes at most.
+11. A parking that fails leaves each setting at its default or as it found it, unless the instrument
+    rejects the way back.
 
 ## Other rules
 - The limit on a wait isn't a deadline, but a limit on being passed over. Nobody is refused for
@@ -96,11 +98,17 @@ None.
 - Nothing is logged when the instrument is at its defaults already. So a line in the log always
   means that it was moved, or couldn't be.
 - Parking that gave way is still due, unless the count has restarted. It goes on as soon as nobody
-  is waiting or holding, and logs nothing until it's done or has failed.
+  is waiting or holding, and logs nothing until it's over. So one that a script's use or a shutdown
+  cuts short logs nothing, even if it had failed, and the next starts from where the script left off.
 - A search for parking's route is dropped too when a request joins the line.
-- Parking tries up to three routes around rejected detours, and remembers those detours until the
-  count restarts, even if it gives way in between.
-- Defaults that the table itself forbids can't be reached, so nothing is sent.
+- Parking tries up to three routes to the defaults, around rejected detours. It remembers what was
+  rejected, and how it found the instrument, until the count restarts, even if it gives way in
+  between.
+- Once it has failed, it first brings each setting that's astray to its default or back, by as many
+  routes as it takes, and then makes the single changes to a default, in the table's order. It begins
+  no detour just to reach a default, and doesn't look for a route to all of them again.
+- If the search for a way back gives up, parking retraces its own changes, apart from rejected ones.
+- The log gives the reason that parking gave up on the defaults, and no later rejection.
 - Parking doesn't wait for `--linger`. Once it has moved the instrument, there's no pause for the
   script that measured last, since its setup is gone.
 - At SIGTERM, parking's change under way has three seconds to finish, and no other begins. While

@@ -59,8 +59,13 @@ nothing. Scripts keep their settings, and are told nothing.
 Parking gives way to a `measure`, a `hold` or SIGTERM: the change under way is finished, and the rest
 are dropped. If the request doesn't use the instrument, parking goes on afterward.
 
-If the defaults can't be reached, or one of them is rejected, the instrument stays where it got to until
-the count has restarted and run out again. The log has a line for each outcome:
+If the defaults can't all be reached, or one of them is rejected, parking still does what it safely can,
+and gives way as ever:
+- Each setting ends at its default or as this parking found it, unless the instrument rejects the way back.
+- No setting is left off its default if one allowed change, not yet rejected, would put it there.
+
+A rejected change isn't sent again until the count has restarted and run out again. When parking is over,
+the log has one line for it:
 
     parked the instrument at its defaults
     couldn't park the instrument: it rejected shutter=closed: stuck
@@ -224,6 +229,8 @@ line, and working out a route and its planned time.
 - An instrument that comes back with a table that drops, adds or forbids something.
 - That parking ends at the defaults, goes around rejected detours, isn't repeated after a failure, and
   logs one line. Parking among several scripts and holders, with a flaky instrument.
+- Where a failed parking ends, and that it sends no rejected change again. That's compared with a plain
+  search on hundreds of small tables, with changes rejected at random.
 - That the options take effect, and timeouts, pings and shutdown.
 - That a line which has arrived before a command is never taken as its reply.
 - 300 scripts on the largest table, with and without parking, and 300 that each send a series ahead,

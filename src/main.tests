@@ -1197,10 +1197,10 @@ test "a default that's rejected isn't tried again until the instrument has been 
   })
 }
 
-test "defaults that can't be reached are logged once, and nothing is sent" with scenarios {
+test "defaults that are all out of reach are logged once, and nothing is sent" with scenarios {
   (rules, why) = each([
     ("forbid a=on b=off\nforbid a=off b=on", "unreachable"),
-    ("forbid a=off b=off", "forbidden"),
+    ("forbid a=off\nforbid b=off", "forbidden"),
   ])
   with_parking(() => {
     since = dial_in_at("setting a 10 off on\nsetting b 10 off on\n{rules}", "a=on b=on")
@@ -1411,8 +1411,8 @@ test "a pause is kept if parking had nothing to change" with scenarios {
 }
 
 // Accepts each change but the `stuck` ones, until the relay falls silent. Returns all that it got.
-fn play_changes(stuck: Str, first_reply: Str = "") -> Text {
-  var changes = List<Text>(), reply = "{first_reply}"
+fn play_changes(stuck: Str) -> Text {
+  var changes = List<Text>(), reply = ""
   loop {
     match exchange("meter", reply, 2s).words().list() {
       [] => return changes.join(" ")
@@ -1442,13 +1442,14 @@ test "a stuck filter doesn't keep parking from closing the shutter" with scenari
 }
 
 test "defaults that can't be reached don't keep parking from closing the shutter" with scenarios {
-  (rules, why) = each([
-    ("forbid a=on b=off\nforbid a=off b=on", "unreachable"),
-    ("forbid a=off\nforbid b=off", "forbidden"),
+  (rules, changes, why) = each([
+    ("forbid a=on b=off\nforbid a=off b=on", "shutter=closed", "unreachable"),
+    ("forbid a=off\nforbid b=off", "shutter=closed", "forbidden"),
+    ("forbid a=off b=off", "a=off shutter=closed", "forbidden"),
   ])
   with_parking(() => {
     since = dial_in_at("{slow_pair}\n{shutter_only}\n{rules}", "a=on b=on shutter=open")
-    expect play_changes("") == "shutter=closed"
+    expect play_changes("") == changes
     expect parking_log(since) == ["couldn't park the instrument: its defaults are {why}"]
   })
 }
@@ -1492,6 +1493,39 @@ test "parking that has failed gives way to a request too" with scenarios {
     // That restarted the count, so the filter is tried again.
     expect play_changes("filter=clear") == "filter=clear a=off b=off"
     expect parking_log(since) == stuck_log("filter=clear")
+  })
+}
+
+test "a way back that's rejected for one setting doesn't keep another from its own" with scenarios {
+  lines = """
+    {shuttered_pair}
+    setting gate 1 closed open
+    forbid x=b y=a gate=closed
+    forbid x=a y=b gate=closed
+    """
+  with_parking(() => {
+    since = dial_in_at(lines, "x=b y=b shutter=closed gate=closed")
+    (stuck, other) = each([("gate", "shutter"), ("shutter", "gate")])
+    expect play_changes("y=a {stuck}=closed").contains("{other}=closed")
+    expect parking_log(since) == stuck_log("y=a")
+  })
+}
+
+// The rule that ties the channels to x and y is never in the way, but makes the search give up.
+test "defaults that are too hard to find don't keep parking from closing the shutter"
+    with scenarios {
+  set_time_limit(120s)
+  channels = List.filled_by(20, i => "ch{i}")
+  all_on = channels.map(name => "{name}=on").join(" ")
+  settings = channels.map(name => "setting {name} 1 off on\n").join("")
+  with_parking(() => {
+    since = dial_in_at(
+      "{settings}{stuck_table}\nforbid x=a y=b {all_on}\n{shutter_only}",
+      "{all_on} x=b y=b lamp=off shutter=open",
+    )
+    expect play_changes("") == "{all_on.replace("=on", "=off")} shutter=closed"
+    expect parking_log(since)
+      == ["couldn't park the instrument: a route to its defaults is too hard to find"]
   })
 }
 
@@ -1969,6 +2003,21 @@ test "at a shutdown, parking's change under way is finished, and the rest are dr
         expect send("meter", "ok 1\n") == ""
       },
     )
+
+    expect since.exit_codes() == [0]
+    expect parking_log(since) == []
+  })
+}
+
+test "at a shutdown, a failed parking stops after the change under way too" with scenarios {
+  with_parking(() => {
+    since = dial_in_at("setting filter 10 clear dark\n{slow_pair}", "filter=dark a=on b=on")
+    expect_command_at(since, 500ms, "set 1 filter=clear")
+    expect post("meter", "rejected 1 stuck\n") == "set 2 a=off\n"
+    _ = tasks.all(send_sigterm, () => {
+      expect not write_bytes("meter", "", 1s).is_closed()
+      expect send("meter", "ok 2\n") == ""
+    })
 
     expect since.exit_codes() == [0]
     expect parking_log(since) == []

@@ -107,7 +107,9 @@ fn Puzzle.search(self, aim: Aim) -> List<Stop> fails NoRoute {
 fn Puzzle.lead(self, aim: Aim, position: [u32], index: Int, cost: Cost) -> Lead {
   var left = Cost {}
   for i, dial in @dials {
-    if not dial.goals.has(position[i]) { left = left.plus(Cost { time: dial.change_time, turns: 1 }) }
+    if not dial.goals.has(position[i]) {
+      left = left.plus(Cost { time: dial.change_time, turns: 1 })
+    }
   }
 
   rank = match aim {

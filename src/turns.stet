@@ -6,6 +6,7 @@ import shared_state
 import tasks
 import server/listener { Connection, EndReason }
 import ./bench { Answer, Bench, Hold, Request, Shared, Ticket, work_changed }
+import ./fallback { Trail }
 import ./link { Broken, Link, check_silence }
 import ./meter { Meter, Outcome }
 import ./route { Route }
