@@ -432,6 +432,74 @@ test "the reading of a script that left goes to nobody else" with scenarios {
   })
 }
 
+// ## Long readings
+
+const longest_text = 262_144
+
+// Ann's measurement is under way as command 2, and Bob's is in line.
+fn begin_spectrum() {
+  dial_in("setting mode 10 lux spectrum", "mode=lux")
+  expect post("ann", "set mode=spectrum\nmeasure\n") == "ok\n"
+  expect post("bob", "measure\n") == ""
+  expect receive("meter") == "set 1 mode=spectrum\n"
+  expect send("meter", "ok 1\n") == "measure 2\n"
+}
+
+// The instrument sends `rest` of its reply to Ann, and then Bob has to get his own reading.
+fn finish_spectrum(rest: Str) {
+  expect send("meter", rest) == "set 3 mode=lux\n"
+  expect send("meter", "ok 3\n") == "measure 4\n"
+  expect send("meter", "reading 4 420 lux\n") == ""
+  expect receive("bob") == "reading 420 lux\n"
+}
+
+test "a reading of up to 256 KiB is passed on whole" with scenarios {
+  text = "7".repeat(each(17_000, longest_text))
+  with_relay(() => {
+    begin_spectrum()
+    finish_spectrum("reading 2 {text}\n")
+    expect receive("ann") == "reading {text}\n"
+  })
+}
+
+test "a longer reading costs only its own measurement" with scenarios {
+  text = "7".repeat(each(longest_text + 1, 4 * longest_text))
+  with_relay(() => {
+    since = checkpoint()
+    begin_spectrum()
+    finish_spectrum("reading 2 {text}\n")
+    expect receive("ann") == "error failed too-long\n"
+    expect since.log_lines().count(line => line.contains("too-long")) == 1
+  })
+}
+
+test "a hold outlasts a reading that's too long" with scenarios {
+  with_relay(() => {
+    dial_in_demo()
+    expect send("ann", "hold 9000\nmeasure\nmeasure\n") == "held\n"
+    expect post("bob", "measure\n") == ""
+    expect receive("meter") == "measure 1\n"
+    expect send("meter", "reading 1 {"7".repeat(longest_text + 1)}\n") == "measure 2\n"
+    expect send("meter", "reading 2 5\n") == ""
+    expect receive("ann") == "error failed too-long\nreading 5\n"
+    expect receive("bob") == ""
+  })
+}
+
+test "a long reading has to end within the reply timeout, however steadily it comes"
+    with scenarios {
+  with_options("--reply-timeout 1s", () => {
+    begin_spectrum()
+    piece = "7".repeat(longest_text)
+    expect write_bytes("meter", "reading 2 {piece}", 0s).bytes() == []
+    for _ in 0..4 { expect exchange("meter", piece, 200ms) == "" }
+
+    expect exchange("meter", piece, 200ms) == "error no-reply\n"
+    expect receive("ann") == "error instrument-lost\n"
+    expect receive("bob") == "error instrument-lost\n"
+  })
+}
+
 // ## Coming back with another table
 
 const first_table = "setting range 0 high low\nsetting units 0 lux watts"
