@@ -500,6 +500,44 @@ test "a long reading has to end within the reply timeout, however steadily it co
   })
 }
 
+// Ann's text is full of what could pass for the next reply, and comes in pieces of any size. The
+// command's number grows to three digits.
+test "however long another script's reply is, I get my own reading and none of theirs"
+    with scenarios {
+  set_time_limit(120s)
+  var rng = random.new(1)
+  with_relay(() => {
+    dial_in()
+    for number in 1..120 by 2 {
+      (word, answer) = if rng.below(2) == 0 {
+        ("reading", "reading")
+      } else {
+        ("failed", "error failed")
+      }
+
+      size = match rng.below(3) {
+        0 => 1 + rng.below(2 * longest_text)
+        1 => longest_text - 1 + rng.below(3)
+        else => longest_text - 100 + rng.below(200)
+      }
+
+      var text = "{"reading {number + 1} µ ".repeat(size / 10).first_bytes(size - 1)}"
+      text.add("7".repeat(size - text.size))
+      line = "{word} {number} {text}{if rng.below(2) == 0 { "\n" } else { "\r\n" }}"
+      expect post("ann", "measure\n") == ""
+      expect post("bob", "measure\n") == ""
+      expect post("meter", "") == "measure {number}\n"
+      cut = if rng.below(2) == 0 { rng.below(line.size) } else { line.size - 1 }
+      expect write_bytes("meter", line.bytes[..cut], 10ms).bytes() == []
+      expect write_bytes("meter", line.bytes[cut..], 10ms).bytes() == "measure {number + 1}\n"
+      expect post("meter", "reading {number + 1} for bob\n") == ""
+      expect receive("bob") == "reading for bob\n"
+      expect receive("ann")
+        == if size <= longest_text { "{answer} {text}\n" } else { "error failed too-long\n" }
+    }
+  })
+}
+
 // ## Coming back with another table
 
 const first_table = "setting range 0 high low\nsetting units 0 lux watts"
