@@ -16,6 +16,8 @@ None.
 10. My request waits for one of parking's changes at most.
 11. A parking that fails leaves each setting at its default or as it found it, unless the instrument
     rejects the way back.
+12. However long another script's reading is, if it ends in time I still get mine, with no part of
+    theirs in it.
 
 ## Other rules
 - The limit on a wait isn't a deadline, but a limit on being passed over. Nobody is refused for
@@ -59,8 +61,9 @@ None.
   leaves so many replies unread that none can be sent for a minute.
 - An instrument is refused if another is connected, if it dials in with a forbidden combination, or
   if a `forbid` line names something that no earlier line declared. A change may take up to a day.
-- An instrument that has had no command for 15 s is pinged, even during a hold. Its replies can be
-  up to 16 KiB, with no control characters but tabs.
+- An instrument that has had no command for 15 s is pinged, even during a hold.
+- Blanks around a reading's text are dropped, and don't count toward its 256 KiB unless they take the
+  whole line past 257 KiB. Of a line that long, only the word and the number are looked at.
 - At SIGTERM, the turn in progress has three seconds to finish. Then everyone in line is told
   `error instrument-lost`.
 

@@ -97,7 +97,7 @@ A PROBLEM is `no-instrument`, `unknown-setting NAME`, `unknown-value NAME=VALUE`
 | | |
 |-|-|
 | `error rejected NAME=VALUE REASON` | The instrument rejected a change on the way. |
-| `error failed REASON` | It was set up, but couldn't measure. |
+| `error failed REASON` | It was set up, but couldn't measure. The reason is `too-long` if the reply's text was over 256 KiB. |
 | `error unreachable` | Every route to this setup passes through a forbidden combination. |
 | `error too-hard` | The search for a route gave up. That takes rules which tie many settings together, or tell many values apart. |
 | `error instrument-lost` | It hung up, fell silent or made no sense, or the relay is stopping. |
@@ -143,6 +143,11 @@ The relay replies `ok`, or `error REASON` and hangs up. Then it sends one number
 | `measure 8` | `reading 8 TEXT` or `failed 8 REASON` |
 | `ping 9` | `ok 9` |
 
+The TEXT of a reading, or the REASON for a failed one, can be up to 256 KiB (262,144 bytes). A longer one
+is dropped and logged: its script gets `error failed too-long`, and the instrument stays connected. The
+whole line that answers a `set` or a `ping` can be up to 16 KiB, and the relay hangs up on a longer one.
+However long a line is, it has to end within the reply timeout. A reply has no control characters but tabs.
+
 After a late or an unexpected line, the relay hangs up, and the instrument has to dial in again. The
 relay only knows what it's told. So if a change half happens, or someone turns a knob, the instrument
 has to hang up, come to rest and dial in again. If it's told `error already-connected`, it should keep
@@ -177,6 +182,8 @@ line, and working out a route and its planned time.
 - Each command gets one reply before the next is read, and a request gets at most one answer.
 - A reading, a failed measurement or a rejection only goes to the request that it's about.
 - Your reading is the text of the instrument's reply to the `measure` that was sent for you.
+- A measurement only gets its answer once one whole line has been read or skipped. Which lines are too
+  long, and that skipping one keeps to the reply timeout and takes no more memory, are only tested.
 - When the relay lets go of the instrument, every request in line is given an answer. That it lets go
   when the instrument is lost or the relay stops, that your turn ever comes, and that you're told your
   answer in time, are only tested.
@@ -234,4 +241,4 @@ line, and working out a route and its planned time.
 - That the options take effect, and timeouts, pings and shutdown.
 - That a line which has arrived before a command is never taken as its reply.
 - 300 scripts on the largest table, with and without parking, and 300 that each send a series ahead,
-  through the built program.
+  through the built program. So are 300 readings of 256 KiB, one of 400 MB and one that never ends.

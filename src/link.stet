@@ -1,17 +1,19 @@
 // The commands that the relay sends to the instrument, one at a time. Each has a number that its
 // reply has to repeat, so a stray or repeated `ok` can't confirm a change that wasn't made.
 import tasks
-import server/listener { Connection }
+import server/listener { Connection, EndReason }
 import ./setup { Choice, is_plain }
 
-const max_reply_size = 16 << 10
+const max_reply_size = 16 << 10     // This is for the whole line that answers a change or a ping.
+const max_text_size = 256 << 10     // This is for a reading, or the reason for a failed one.
+const room_around_text = 1 << 10    // For the word, the number and any blanks.
 const nothing = tasks.Notify.new()  // Nobody wakes this.
 
 // After this, there's no knowing what state the instrument is in, so it has to dial in again.
 pub type Broken = no_reply | bad_reply
 
 pub type Verdict = accepted | rejected(reason: Text)
-pub type Measurement = reading(Text) | failed(reason: Text)
+pub type Measurement = reading(Text) | failed(reason: Text) | too_long
 
 pub unique type Link {
   reply_timeout: Duration,
@@ -65,7 +67,13 @@ pub fn Link.change(
     succeeds and result is :accepted
   }
 
-  match @exchange(edit connection, "set", " {choice.setting}={choice.value}", change_time) {
+  match @exchange(
+    edit connection,
+    "set",
+    " {choice.setting}={choice.value}",
+    change_time,
+    read_reply,
+  ) {
     Reply { word: "ok", text: "" } => :accepted
     Reply { word: "rejected", text } => :rejected(text)
     else => fail Broken.bad_reply
@@ -82,21 +90,30 @@ pub fn Link.measure(edit self, edit connection: Connection) -> Measurement {
     match result {
       :reading(text) => instrument_said("reading", @last_number, text)
       :failed(reason) => instrument_said("failed", @last_number, reason)
+      :too_long => Connection.read_line failed :too_long
+        or (last parse_reply returned some(reply) and reply.text.size > max_text_size)
     }
   }
 
-  match @exchange(edit connection, "measure", "", 0s) {
-    Reply { word: "reading", text } if text != "" => :reading(text)
-    Reply { word: "failed", text } => :failed(text)
-    else => fail Broken.bad_reply
+  // One whole line is read or skipped, so none of it is left to pass for the next reply.
+  claim if succeeds {
+    Connection.read_line.calls.size == 1
+      and (Connection.read_line returned _) != (Connection.skip_line returned _)
   }
+
+  measurement = @exchange(edit connection, "measure", "", 0s, read_measurement)
+  if measurement is :too_long {
+    Log.line("a measurement failed as too-long: its text was over {max_text_size} bytes")
+  }
+
+  measurement
 }
 
 pub fn Link.ping(edit self, edit connection: Connection) {
   claim before Connection.send(_, bytes) { bytes == "ping {old @last_number + 1}\n" }
   claim Connection.send.calls.size <= 1
 
-  reply = @exchange(edit connection, "ping", "", 0s)
+  reply = @exchange(edit connection, "ping", "", 0s, read_reply)
   if reply != (Reply { word: "ok", text: "" }) { fail Broken.bad_reply }
 }
 
@@ -109,26 +126,52 @@ pub fn check_silence(edit connection: Connection) {
 data Reply { word: Text, text: Text }
 
 // The instrument gets the reply timeout on top of the time that the command is `expected` to take.
-fn Link.exchange(
+// `read` is given the command's number.
+fn Link.exchange<R>(
   edit self,
   edit connection: Connection,
   word: Str,
   rest: Str,
   expected: Duration,
-) -> Reply {
+  read: fn(edit Connection, Int) -> R fails Broken | EndReason,
+) -> R {
   @last_number += 1
   check_silence(edit connection)  // Or what it sent would be read as the reply.
   connection.send("{word} {@last_number}{rest}\n")
   connection.flush()
-  line = tasks.limit_waits(
+  reply = tasks.limit_waits(
     expected + @reply_timeout,
-    () => connection.read_line(max_reply_size),
-  ) catch :idle {
+    () => read(edit connection, @last_number),
+  ) catch EndReason.idle {
     fail Broken.no_reply
   }
 
   @idle_since = Clock.monotonic()
-  parse_reply(line, @last_number) else fail Broken.bad_reply
+  reply
+}
+
+fn read_reply(edit connection: Connection, number: Int) -> Reply {
+  parse_reply(connection.read_line(max_reply_size), number) else fail Broken.bad_reply
+}
+
+fn read_measurement(edit connection: Connection, number: Int) -> Measurement {
+  line = connection.read_line(max_text_size + room_around_text) catch :too_long {
+    start = connection.buffered()
+    if not start.starts_with("reading {number} ") and not start.starts_with("failed {number} ") {
+      fail Broken.bad_reply
+    }
+
+    connection.skip_line()
+    return :too_long
+  }
+
+  reply = parse_reply(line, number) else fail Broken.bad_reply
+  match reply {
+    Reply { word: "reading" | "failed", text } if text.size > max_text_size => :too_long
+    Reply { word: "reading", text } if text != "" => :reading(text)
+    Reply { word: "failed", text } => :failed(text)
+    else => fail Broken.bad_reply
+  }
 }
 
 // Reads `WORD NUMBER [TEXT]`. The text goes on to a script, where a control character such as CR

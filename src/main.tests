@@ -473,6 +473,22 @@ test "a longer reading costs only its own measurement" with scenarios {
   })
 }
 
+test "any other line that's too long still loses the instrument" with scenarios {
+  (request, command, start, size, goodbye) = each([
+    ("measure", "measure 1", "reading 2 ", 2 * longest_text, "bad-reply"),
+    ("measure", "measure 1", "reading 1", 2 * longest_text, "bad-reply"),
+    ("measure", "measure 1", "rejected 1 ", longest_text + 1, "bad-reply"),
+    ("set units=watts\nmeasure", "set 1 units=watts", "rejected 1 ", 17_000, "too-long"),
+  ])
+  with_relay(() => {
+    dial_in()
+    _ = post("ann", "{request}\n")
+    expect receive("meter") == "{command}\n"
+    expect_goodbye("meter", "{start}{"7".repeat(size)}\n", "error {goodbye}\n")
+    expect receive("ann") == "error instrument-lost\n"
+  })
+}
+
 test "a hold outlasts a reading that's too long" with scenarios {
   with_relay(() => {
     dial_in_demo()
@@ -489,12 +505,14 @@ test "a hold outlasts a reading that's too long" with scenarios {
 test "a long reading has to end within the reply timeout, however steadily it comes"
     with scenarios {
   with_options("--reply-timeout 1s", () => {
+    since = checkpoint()
     begin_spectrum()
     piece = "7".repeat(longest_text)
     expect write_bytes("meter", "reading 2 {piece}", 0s).bytes() == []
     for _ in 0..4 { expect exchange("meter", piece, 200ms) == "" }
 
-    expect exchange("meter", piece, 200ms) == "error no-reply\n"
+    expect write_bytes("meter", piece, 200ms).is_closed()
+    expect since.was_logged("hanging up on the instrument: no-reply")
     expect receive("ann") == "error instrument-lost\n"
     expect receive("bob") == "error instrument-lost\n"
   })

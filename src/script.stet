@@ -395,6 +395,7 @@ fn describe(answer: Answer) -> Text {
   match answer {
     :served(:measured(:reading(text))) => "reading {text}"
     :served(:measured(:failed(reason))) => "error failed {reason}".trim_end()
+    :served(:measured(:too_long)) => "error failed too-long"
     :served(:ready) => "held"
     :served(:rejected(step, reason)) => {
       "error rejected {step.setting}={step.value} {reason}".trim_end()

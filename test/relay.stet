@@ -6,6 +6,7 @@ import unix
 import server/listener { Connection }
 
 pub const max_table_size = 256 << 10
+const max_line_size = 1 << 20
 
 fn first_port() -> net.Port { settings.port("PORT") else panic("PORT isn't set") }
 
@@ -55,7 +56,7 @@ fn connect(port: net.Port) -> Peer {
 
 pub fn Peer.send(edit self, line: Str) { @connection.send("{line}\n") }
 
-pub fn Peer.receive(edit self) -> Text { @connection.read_line(max_table_size).utf8_lossy() }
+pub fn Peer.receive(edit self) -> Text { @connection.read_line(max_line_size).utf8_lossy() }
 
 pub fn Peer.exchange(edit self, line: Str) -> Text {
   @send(line)
