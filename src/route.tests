@@ -70,6 +70,26 @@ test "with too many orders to compare, a route is still found, or the search say
   expect steps_between("{gated(61, "open")}\n{tied(61)}", "", all_at_b(61)) == "too_hard"
 }
 
+// x and y only differ while the lamp is off or the shutter is closed, and the channels are tied to
+// both. There are too many orders of those to compare.
+test "with many channels, the detour is still through the quicker setting" {
+  set_time_limit(120s)
+  channels = List.filled_by(each(14, 60), i => "ch{i}")
+  (lamp_ms, shutter_ms, spared) = each([(600_000, 50, "lamp"), (50, 600_000, "shutter")])
+  pair = ["setting lamp {lamp_ms} on off", "setting shutter {shutter_ms} open closed"]
+  lines = """
+    {each(pair.join("\n"), pair.reversed().join("\n"))}
+    setting x 10 a b
+    setting y 10 a b
+    {channels.map(name => "setting {name} 10 off on").join("\n")}
+    forbid x=a y=b lamp=on shutter=open
+    forbid x=b y=a lamp=on shutter=open
+    {channels.map(name => "forbid lamp=off shutter=closed {name}=on").join("\n")}
+    """
+  steps = steps_between(lines, "", "x=b y=b {channels.map(name => "{name}=on").join(" ")}")
+  expect not steps.contains(spared) and steps.ends_with(" in {120 + 10 * channels.size}")
+}
+
 test "a setting may have thousands of values" {
   wavelengths = List.filled_by(5000, i => "{i}").join(" ")
   lines = "setting nm 5 {wavelengths}\nsetting lamp 9 a b\nforbid nm=0 lamp=b\nforbid nm=1 lamp=a"
