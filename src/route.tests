@@ -261,3 +261,52 @@ test "values that the rules treat alike make a route no harder to find, and no s
     detours += 1
   }
 }
+
+// The same world, with `count` quick settings more. They're tied to it by rules that add nothing.
+fn World.with_channels(self, count: Size) -> World {
+  World {
+    sizes: @sizes + List.filled(count, 2),
+    times: @times + List.filled(count, 1),
+    rules: @rules.flat_map(rule => [rule + List.filled(count, -1), rule + List.filled(count, 1)]),
+  }
+}
+
+// Every change that would be a detour through a setting that takes `time` or longer.
+fn World.detours_from(self, time: Int, goal: [Int]) -> List<(Int, Int)> {
+  var detours = List<(Int, Int)>()
+  for i, size in @sizes {
+    for value in 0..size {
+      if @times[i] >= time and value != goal[i] { detours.push((i, value)) }
+    }
+  }
+
+  detours
+}
+
+// The times are so far apart that a detour through a slower setting is never worth it. Each world
+// needs some detour, and has a route that leaves its slowest setting out of that.
+test "with too many orders to compare, no detour is through a slower setting than it has to be" {
+  set_time_limit(120s)
+  var rng = random.new(5), tried = 0
+  while tried < 25 {
+    var world = random_world(edit rng)
+    world.times = copy [100, 10_000, 1_000_000, 80_000_000][..world.sizes.size]
+    rng.shuffle(edit world.times)
+    start = world.sizes.map(size => rng.below(size))
+    goal = world.sizes.map(size => rng.below(size))
+    if not world.allows(start) or not world.allows(goal) { continue }
+
+    // Detours through these settings can all be done without.
+    needless =
+      world.times.filter(time => world.least_times(start, world.detours_from(time, goal)).has(goal))
+    if needless.is_empty() or needless.size == world.times.size { continue }
+
+    big = world.with_channels(16)
+    (from, to) = (start + List.filled(16, 0), goal + List.filled(16, 1))
+    route = plan(catalog_of(big.lines()), setup_of(words_of(from)), setup_of(words_of(to)))
+    expect big.walk(from, route.steps).0 == to
+    too_slow = world.detours_from(try needless.min(), goal)
+    expect not route.steps.any(step => too_slow.has(numbers_of(step)))
+    tried += 1
+  }
+}
