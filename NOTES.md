@@ -29,7 +29,7 @@ None.
   scripts' reach.
 - A search may give up on a route that exists, with `error too-hard`, after a few tenths of a second
   on one group of settings. Two settings of 120 values each that the rules all tell apart can be
-  enough.
+  enough. Looking for quicker detours can take a few tenths more, and never causes `too-hard`.
 - `unreachable` and `too-hard` wait for a turn, since they come from a search. So during a hold,
   another script gets them once it's over.
 - A setup's closeness is the time that its route takes by the table, detours included. On a tie the

@@ -45,6 +45,20 @@ To take a dark and a light reading with nobody in between, hold the instrument, 
 
 There's no sign-in or encryption, so use addresses that only the laboratory can reach. Nothing is saved.
 
+## Routes
+
+A *detour* is a change to a value that the setting doesn't end at, such as closing the shutter while two
+other settings pass each other. The relay takes the quickest safe route, unless rules tie so many
+settings together that there are too many routes to compare, which about 16 can do.
+
+Then one rule holds: before it makes a detour through a setting, the relay looks for a route whose
+detours use only quicker settings, and it takes the quickest route that it has found.
+
+That rule has a limit. Each look gives up after about a tenth of a second, and one that does leaves half
+as much to the next. So a quicker way can be missed among many tied settings, above all where the rules name
+both their old and their new values, and then the slow detour is taken after all. Nor does the rule compare routes
+whose slowest detours take the same time.
+
 ## Parking
 
 The instrument stays as the last script left it, which can mean an open shutter all night. With
@@ -226,8 +240,9 @@ line, and working out a route and its planned time.
 **Only tested**
 - A route is found if there is one, unless the search gives up with `too-hard`, which 16 settings that
   are tied together can cause. It's the quickest, even around a rejected detour, unless there are too
-  many orders to compare. Then any safe route is taken. Routes are compared with a plain search on
-  thousands of small tables, and on some with hundreds of values that the rules treat alike.
+  many orders to compare. Then it follows the rule under "Routes". Routes are compared with a plain
+  search on thousands of small tables, on some with hundreds of values that the rules treat alike, and on
+  some with too many orders to compare.
 - The closest setup goes first, even in a long line, and `unreachable` goes to the script it's about.
 - Several scripts at once, with an instrument that rejects changes and hangs up partway.
 - Several holders at once, with broken series, and that no pause follows a hold.

@@ -90,6 +90,37 @@ test "with many channels, the detour is still through the quicker setting" {
   expect not steps.contains(spared) and steps.ends_with(" in {120 + 10 * channels.size}")
 }
 
+// x and y differ while the lamp is off, or while all three shutters are closed.
+test "a longer detour through quicker settings is taken, but only if it's quicker in all" {
+  set_time_limit(120s)
+  channels = List.filled_by(58, i => "ch{i}")
+  rule = each("lamp=off s1=closed", "s1=closed")
+  (lamp_ms, detour_ms) = each([(600_000, 300), (140, 280)])
+  var lines = "setting lamp {lamp_ms} on off\nsetting x 1 a b\nsetting y 1 a b"
+  for shutter in ["s1", "s2", "s3"] {
+    lines.add("\nsetting {shutter} 50 open closed")
+    lines.add("\nforbid x=a y=b lamp=on {shutter}=open\nforbid x=b y=a lamp=on {shutter}=open")
+  }
+
+  for name in channels {
+    lines.add("\nsetting {name} 1 off on\nforbid {rule} {name}=on")
+  }
+
+  expect steps_between(lines, "", "x=b y=b {channels.map(name => "{name}=on").join(" ")}")
+    .ends_with(" in {60 + detour_ms}")
+}
+
+// Rules name both values of each channel, and each takes a time of its own, so many looks give up.
+test "a slow detour is still taken if no look finds a quicker one" {
+  set_time_limit(120s)
+  var lines = gated(0, "open shut")
+  for i in 0..61 { lines.add("\nsetting s{i} {i + 2} a b") }
+
+  lines.add("\nforbid x=a y=b gate=open {all_at_b(61).trim_prefix("x=b y=b ")}")
+  lines.add("\nforbid x=a y=b gate=open {List.filled_by(61, i => "s{i}=a").join(" ")}")
+  expect steps_between(lines, "", all_at_b(61)).ends_with(" in 3954")
+}
+
 test "a setting may have thousands of values" {
   wavelengths = List.filled_by(5000, i => "{i}").join(" ")
   lines = "setting nm 5 {wavelengths}\nsetting lamp 9 a b\nforbid nm=0 lamp=b\nforbid nm=1 lamp=a"
@@ -302,7 +333,8 @@ test "with too many orders to compare, no detour is through a slower setting tha
     if needless.is_empty() or needless.size == world.times.size { continue }
 
     big = world.with_channels(16)
-    (from, to) = (start + List.filled(16, 0), goal + List.filled(16, 1))
+    is_on = rng.below(2)
+    (from, to) = (start + List.filled(16, is_on), goal + List.filled(16, 1 - is_on))
     route = plan(catalog_of(big.lines()), setup_of(words_of(from)), setup_of(words_of(to)))
     expect big.walk(from, route.steps).0 == to
     too_slow = world.detours_from(try needless.min(), goal)

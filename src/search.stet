@@ -35,7 +35,70 @@ data Lead is Ordered { rank: Cost, turns_left: Int, index: Int, cost: Cost }
 // Returns the turns to make, in order. The dials have to start in a position that's allowed.
 pub fn Puzzle.solve(self) -> List<Stop> fails NoRoute {
   smaller = @without_twins()
-  smaller.search(:quickest) catch :too_hard { smaller.search(:first_found) }
+  smaller.search(:quickest) catch :too_hard { smaller.search_for_quick_detours() }
+}
+
+// Finds any route, and then looks for others whose detours keep to quicker and quicker dials. A
+// look that gives up halves the work that's allowed for the next, or 64 of them could take seconds.
+fn Puzzle.search_for_quick_detours(self) -> List<Stop> fails NoRoute {
+  var latest = @search(:first_found), work_allowed = max_work
+  var best = copy latest
+  for time in reverse Set.of(@dials.map(dial => dial.change_time)).keys().sorted() {
+    if not latest.any(turn => @dials[turn.dial].is_slow_detour(turn.value, time)) { continue }
+    latest = @without_slow_detours(time).look(work_allowed) catch why {
+      if why is :unreachable { break }
+      work_allowed /= 2
+      continue
+    }
+
+    if @cost_of(latest) < @cost_of(best) { best = latest }
+  }
+
+  best
+}
+
+fn Dial.is_slow_detour(self, value: u32, slow: Duration) -> Bool {
+  @change_time >= slow and not @goals.has(value)
+}
+
+fn Puzzle.without_slow_detours(self, slow: Duration) -> Puzzle {
+  dials = @dials.map(dial => Dial {
+    ..dial,
+    stops: dial.stops.filter(value => not dial.is_slow_detour(value, slow)),
+  })
+
+  @narrowed_to(dials)
+}
+
+// Finds any route. A value that no rule names is never in the way, so a dial can go to such a goal
+// before all the others, or wait at such a start until after them. Dozens of those then don't have
+// to be tried in every order. That needs a single position to end at, which is allowed.
+fn Puzzle.look(self, work_allowed: Int) -> List<Stop> fails NoRoute {
+  if @dials.any(dial => dial.goals.size > 1) { return @search(:first_found, work_allowed) }
+
+  named = Set.of(@forbidden.flat_map(combination => combination))
+  var dials = copy @dials, first = List<Stop>(), last = List<Stop>()
+  for i, edit dial in dials {
+    (start, goal) = (Stop { dial: i, value: dial.start }, Stop { dial: i, value: dial.goals[0] })
+    if not named.has(goal) {
+      if start != goal { first.push(goal) }
+      dial = Dial { ..dial, start: goal.value, stops: [] }
+    } else if not named.has(start) {
+      last.push(goal)
+      dial = Dial { ..dial, goals: [start.value], stops: [] }
+    }
+  }
+
+  first + @narrowed_to(dials).search(:first_found, work_allowed) + last
+}
+
+fn Puzzle.cost_of(self, turns: [Stop]) -> Cost {
+  var cost = Cost {}
+  for turn in turns {
+    cost = cost.plus(Cost { time: @dials[turn.dial].change_time, turns: 1 })
+  }
+
+  cost
 }
 
 // Two values of a dial are twins if they're forbidden beside the same stops of the other dials, as
@@ -50,7 +113,7 @@ fn Puzzle.without_twins(self) -> Puzzle {
     }
   }
 
-  var dials = copy @dials, kept = Set<Stop>()
+  var dials = copy @dials
   for i, edit dial in dials {
     var seen = Set<List<List<Stop>>>()
     dial.stops.sort_by(value => not dial.goals.has(value))
@@ -59,7 +122,15 @@ fn Puzzle.without_twins(self) -> Puzzle {
       beside.sort()
       seen.add(beside)
     })
+  }
 
+  @narrowed_to(dials)
+}
+
+// The same puzzle with dials that have fewer stops, and without the rules that can no longer apply.
+fn Puzzle.narrowed_to(self, take dials: List<Dial>) -> Puzzle {
+  var kept = Set<Stop>()
+  for i, dial in dials {
     for value in dial.stops + [dial.start] { kept.add(Stop { dial: i, value }) }
   }
 
@@ -71,7 +142,7 @@ fn Puzzle.without_twins(self) -> Puzzle {
 // will take any route heads straight for the goal.
 type Aim = quickest | first_found
 
-fn Puzzle.search(self, aim: Aim) -> List<Stop> fails NoRoute {
+fn Puzzle.search(self, aim: Aim, work_allowed: Int = max_work) -> List<Stop> fails NoRoute {
   start = @dials.map(dial => dial.start)
   work_per_position = @dials.size + @forbidden.sum(combination => combination.size)
   var visits = Map<List<u32>, Visit>(), leads = Heap<Lead>(), work = 0
@@ -86,7 +157,7 @@ fn Puzzle.search(self, aim: Aim) -> List<Stop> fails NoRoute {
     work += work_per_position
     for turn in @allowed_turns(position) {
       work += @dials.size + work_to_store_a_position
-      if work > max_work { fail NoRoute.too_hard }
+      if work > work_allowed { fail NoRoute.too_hard }
 
       var next = copy position
       next[turn.dial] = turn.value
