@@ -16,6 +16,12 @@ pub fn with_relay<E>(max_wait: Duration, work: fn() fails E) {
 }
 
 pub fn with_options<E>(options: [Text], work: fn() fails E) {
+  server = start(options)
+  work()
+  stop(server, :term)
+}
+
+pub fn start(options: [Text]) -> exec.Child {
   program = Env.get("PROGRAM") else panic("PROGRAM isn't set")
   addresses: List<Text> = [
     "--scripts",
@@ -32,10 +38,12 @@ pub fn with_options<E>(options: [Text], work: fn() fails E) {
     printed.add((output.next() else panic("the server didn't start")).utf8_lossy())
   }
 
-  work()
+  server
+}
 
-  // On Windows, :term is a kill.
-  stopped = exec.stop(server, :term, 10s)
+pub fn stop(server: exec.Child, signal: unix.SignalKind) {
+  // On Windows, a signal is a kill.
+  stopped = exec.stop(server, signal, 10s)
   if stopped is not :exited(0) and Process.system() is not :windows {
     panic("the server didn't stop cleanly")
   }
