@@ -2052,6 +2052,34 @@ test "at a shutdown, each measurement gets one answer, whatever the instrument i
   })
 }
 
+// Ann leaves her replies unread, so that closing her connection resets it. Nobody else is waiting.
+test "at a shutdown, a command has its three seconds though its script has left" with scenarios {
+  options = each("", "--park-after 1h")
+  follows_ping = each(false, true)
+  (request, command) = each([
+    ("set filter=dark\nmeasure", "set"),
+    ("set filter=dark\nhold 5000", "set"),
+    ("hold 5000\nset filter=dark\nmeasure", "set"),
+    ("reset\nmeasure", "measure"),
+  ])
+  with_options(options, () => {
+    dial_in()
+    if follows_ping {
+      expect exchange("meter", "", 16s) == "ping 1\n"
+      expect send("meter", "ok 1\n") == ""
+    }
+
+    _ = write_bytes("ann", "{request}\n", 0s)
+    expect receive("meter").starts_with(command)
+    close("ann")
+    wait(100ms)
+    since = checkpoint()
+    send_sigterm()
+    expect 3s <= time_since(since) < 4s
+    expect since.exit_codes() == [0]
+  })
+}
+
 test "a shutdown doesn't wait for an idle script or instrument" with scenarios {
   with_relay(() => {
     dial_in()
@@ -2060,6 +2088,18 @@ test "a shutdown doesn't wait for an idle script or instrument" with scenarios {
     send_sigterm()
     expect since.exit_codes() == [0]
     expect checkpoint().at - since.at < 1000
+  })
+}
+
+test "a shutdown only waits for a ping while parking is still to come" with scenarios {
+  (options, is_awaited) = each([("", false), ("--park-after 1s", false), ("--park-after 1h", true)])
+  with_options(options, () => {
+    dial_in()
+    expect exchange("meter", "", 16s) == "ping 1\n"
+    since = checkpoint()
+    send_sigterm()
+    expect if is_awaited { 3s <= time_since(since) < 4s } else { time_since(since) < 1s }
+    expect since.exit_codes() == [0]
   })
 }
 

@@ -27,6 +27,10 @@ pub data Timing {
   park_after: Duration?,  // With none, the instrument is never parked.
 }
 
+spec fn is_awaited_at_shutdown() -> Bool {
+  after Connection.mark_idle returned _ { Link.ping returned _ }
+}
+
 // Returns at a shutdown, and fails when the instrument is lost.
 pub fn serve(edit connection: Connection, edit meter: Meter, timing: Timing) {
   // Every line goes through one Link, so no two commands have the same number.
@@ -35,6 +39,11 @@ pub fn serve(edit connection: Connection, edit meter: Meter, timing: Timing) {
 
   // After a change with no clear reply, the record may be wrong, so nothing more is sent.
   claim before Connection.send { Link.change never failed }
+
+  // A shutdown may cut off a connection that's marked idle, until its next reply. So nothing but a
+  // ping is ever sent while it's marked.
+  claim before Link.change { is_awaited_at_shutdown() }
+  claim before Link.measure { is_awaited_at_shutdown() }
 
   // However busy the line is, each look at it is followed by a look at the connection.
   claim before Bench.line {
@@ -134,6 +143,7 @@ pub fn serve(edit connection: Connection, edit meter: Meter, timing: Timing) {
   while not listener.is_draining() {
     invariant after carry_out returned _ { Bench.answer called }
     invariant after Bench.line returned _ { Connection.wait_for_input_or called }
+    invariant is_awaited_at_shutdown()
     invariant Link.change never failed  // A search doesn't always find this by itself.
     invariant parking.delay is none or parking.delay == timing.park_after
 
