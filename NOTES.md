@@ -18,6 +18,7 @@ None.
     rejects the way back.
 12. However long another script's reading is, if it ends in time I still get mine, with no part of
     theirs in it.
+13. At a shutdown, a change under way has its three seconds, whoever it was for.
 
 ## Other rules
 - The limit on a wait isn't a deadline, but a limit on being passed over. Nobody is refused for
@@ -64,8 +65,8 @@ None.
 - An instrument that has had no command for 15 s is pinged, even during a hold.
 - Blanks around a reading's text are dropped, and don't count toward its 256 KiB unless they take the
   whole line past 257 KiB. Of a line that long, only the word and the number are looked at.
-- At SIGTERM, the turn in progress has three seconds to finish. Then everyone in line is told
-  `error instrument-lost`.
+- At SIGTERM, the turn in progress has three seconds to finish, even if its script has left. Then
+  everyone in line is told `error instrument-lost`. SIGINT always does what SIGTERM does.
 
 ### Holds
 - A hold waits in line like a `measure` of the script's present setup, and can get the same errors.

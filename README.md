@@ -208,6 +208,9 @@ line, and working out a route and its planned time.
 - The record takes on a change exactly when the instrument replies `ok` with that command's number.
 - Once a change on a route is rejected, no measurement is taken by that route.
 - After a change that got no clear reply, no other command is sent on that connection.
+- While it takes turns, the relay never marks the connection as one that a shutdown may cut off and then
+  sends a change or a measurement, unless a ping's reply has cleared the mark. That the command then gets
+  its three seconds is only tested.
 
 *Your wait*
 - If you've waited for the limit when a turn is picked, no later request gets that turn. Time spent

@@ -186,9 +186,10 @@ pub fn Bench.answer(edit self, edit tx: Tx, ticket: Ticket, take answer: Answer)
   tx.wake_all(answered.derive(ticket))
 }
 
-// Whether there's a request that's later than `newest`, or `hold` is over before its time.
+// Whether there's a request that's later than `newest`, `hold` is over before its time, or the
+// relay is stopping.
 pub fn Bench.has_changed_since(self, newest: Ticket, hold: Hold?) -> Bool {
-  @last_ticket > newest or (hold is not none and (@hold != hold or @is_stopping))
+  @last_ticket > newest or (hold is not none and @hold != hold) or @is_stopping
 }
 
 // Whether nobody is waiting or holding, and the relay isn't stopping.

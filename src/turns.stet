@@ -151,11 +151,11 @@ pub fn serve(edit connection: Connection, edit meter: Meter, timing: Timing) {
       parking = Parking { since: meter.used_at, delay: timing.park_after }
     }
 
-    may_park = parking.is_pending()
-    if may_park and is_stopping() { return connection.mark_idle() }
+    if is_stopping() { return connection.mark_idle() }
 
     until_ping = ping_interval - (Clock.monotonic() - link.idle_since)
     if until_ping <= 0s {
+      if not parking.is_pending() { connection.mark_idle() }  // A shutdown needn't wait for this.
       link.ping(edit connection)
       continue
     }
@@ -163,11 +163,10 @@ pub fn serve(edit connection: Connection, edit meter: Meter, timing: Timing) {
     (line, newest, hold) =
       shared_state.read(Shared, state => (state.line(), state.last_ticket, state.hold))
     if hold is some(current) {
-      if is_stopping() { return }
       if line.first_where(waiting => waiting.purpose is :measure_in(_)) is some(request) {
         measure_for_holder(edit meter, edit link, edit connection, request, current)
       } else {
-        await_holder(edit connection, newest, current, until_ping, may_park)
+        await_holder(edit connection, newest, current, until_ping)
       }
 
       continue
@@ -176,7 +175,7 @@ pub fn serve(edit connection: Connection, edit meter: Meter, timing: Timing) {
     if line.is_empty() {
       until_parking = parking.time_left(Clock.monotonic())
       if until_parking > 0s {
-        await_request(edit connection, newest, min(until_parking, until_ping), may_park)
+        await_request(edit connection, newest, min(until_parking, until_ping))
         continue
       }
 
@@ -196,7 +195,7 @@ pub fn serve(edit connection: Connection, edit meter: Meter, timing: Timing) {
       last => schedule.pause(line, plan, last, Clock.monotonic(), timing.linger, timing.max_wait)
     ) else 0s
     if pause > 0s {
-      await_request(edit connection, newest, min(pause, until_ping), may_park)
+      await_request(edit connection, newest, min(pause, until_ping))
       continue
     }
 
@@ -234,17 +233,11 @@ fn end_hold(hold: Hold) {
 }
 
 // Waits as `await_request` does, but only while the hold lasts, and ends it if its time is up.
-fn await_holder(
-  edit connection: Connection,
-  newest: Ticket,
-  hold: Hold,
-  timeout: Duration,
-  may_park: Bool,
-) {
+fn await_holder(edit connection: Connection, newest: Ticket, hold: Hold, timeout: Duration) {
   claim before end_hold { last Clock.monotonic returned now and now >= hold.ends_at }
 
   time_left = max(hold.ends_at - Clock.monotonic(), 0s)
-  await_work(edit connection, newest, hold, min(time_left, timeout), may_park)
+  await_work(edit connection, newest, hold, min(time_left, timeout))
   if Clock.monotonic() >= hold.ends_at { end_hold(hold) }
 }
 
@@ -390,28 +383,17 @@ fn may_go_around(rejected: Choice, wanted: Setup, avoid: [Choice]) -> Bool {
 }
 
 // Waits for a request that's later than `newest`, for up to `timeout`.
-fn await_request(edit connection: Connection, newest: Ticket, timeout: Duration, may_park: Bool) {
-  await_work(edit connection, newest, none, timeout, may_park)
+fn await_request(edit connection: Connection, newest: Ticket, timeout: Duration) {
+  await_work(edit connection, newest, none, timeout)
 }
 
-// A connection stays marked idle until the instrument's next reply, and with no script waiting, a
-// shutdown would cut it off in parking's first change. So while parking may follow, it isn't
-// marked, and this wait ends at a shutdown instead.
-fn await_work(
-  edit connection: Connection,
-  newest: Ticket,
-  hold: Hold?,
-  timeout: Duration,
-  may_park: Bool,
-) {
-  if not may_park { connection.mark_idle() }
+// The connection isn't marked idle for this wait, since the mark would last through the next
+// command. The wait ends at a shutdown instead.
+fn await_work(edit connection: Connection, newest: Ticket, hold: Hold?, timeout: Duration) {
   event = connection.wait_for_input_or(
     work_changed,
     timeout,
-    () => shared_state.read(
-      Shared,
-      state => state.has_changed_since(newest, hold) or (may_park and state.is_stopping),
-    ),
+    () => shared_state.read(Shared, state => state.has_changed_since(newest, hold)),
   )
 
   if event is :input { fail Broken.bad_reply }  // The instrument only speaks when it's spoken to.
