@@ -10,6 +10,8 @@ const max_line_size = 1 << 20
 
 fn first_port() -> net.Port { settings.port("PORT") else panic("PORT isn't set") }
 
+pub fn instrument_port() -> net.Port { first_port() + 1 }
+
 // Runs `work` while the relay is listening, and then expects the relay to stop cleanly.
 pub fn with_relay<E>(max_wait: Duration, work: fn() fails E) {
   with_options(["--max-wait", "{max_wait}"], work)
@@ -27,7 +29,7 @@ pub fn start(options: [Text]) -> exec.Child {
     "--scripts",
     "127.0.0.1:{first_port()}",
     "--instrument",
-    "127.0.0.1:{first_port() + 1}",
+    "127.0.0.1:{instrument_port()}",
   ]
   command = exec.any_program(program, addresses + options)
   :started(server) = exec.start(command, exec.Start { output: :pipe, error: :inherit })
@@ -54,7 +56,7 @@ pub type Peer { pub socket: net.Conn, pub connection: Connection }
 
 pub fn connect_script() -> Peer { connect(first_port()) }
 
-pub fn connect_instrument() -> Peer { connect(first_port() + 1) }
+pub fn connect_instrument() -> Peer { connect(instrument_port()) }
 
 fn connect(port: net.Port) -> Peer {
   socket = net.connect("127.0.0.1", port)
