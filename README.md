@@ -164,8 +164,9 @@ However long a line is, it has to end within the reply timeout. A reply has no c
 
 After a late or an unexpected line, the relay hangs up, and the instrument has to dial in again. The
 relay only knows what it's told. So if a change half happens, or someone turns a knob, the instrument
-has to hang up, come to rest and dial in again. If it's told `error already-connected`, it should keep
-trying, since its old connection may not have been dropped yet. demo/meter.py is a small example.
+has to hang up, come to rest and dial in again. If it's told `error already-connected` or `error full`, it
+should try again about once a second, since its old connection may not have been dropped yet.
+demo/meter.py is a small example, which ends on any other error and on a hang-up.
 
 ## What's proved, checked and tested
 
@@ -257,6 +258,7 @@ line, and working out a route and its planned time.
 - Where a failed parking ends, and that it sends no rejected change again. That's compared with a plain
   search on hundreds of small tables, with changes rejected at random.
 - That the options take effect, and timeouts, pings and shutdown.
+- When the pretend meter dials in again, and when it ends.
 - That a line which has arrived before a command is never taken as its reply.
 - 300 scripts on the largest table, with and without parking, and 300 that each send a series ahead,
   through the built program. So are 300 readings of 256 KiB, one of 400 MB and one that never ends.

@@ -26,8 +26,8 @@ def answer(state, command, number, choice=None):
     return f"ok {number}"
 
 
-def main(host, port):
-    state = {name: values[0] for name, (_, values) in SETTINGS.items()}
+def dial_in(host, port, state):
+    """Serves the relay until it hangs up. Returns the error that it gave, if any."""
     table = [f"setting {name} {ms} {' '.join(values)}" for name, (ms, values) in SETTINGS.items()]
     table += [f"forbid {combination}" for combination in FORBIDDEN]
     table += ["ready " + " ".join(f"{name}={value}" for name, value in state.items())]
@@ -38,9 +38,18 @@ def main(host, port):
             print(line, end="", flush=True)
             words = line.split()
             if words[0] == "error":
-                sys.exit(1)
+                return " ".join(words[1:])
             if words != ["ok"]:
                 relay.sendall((answer(state, *words) + "\n").encode())
+    return None
+
+
+def main(host, port):
+    state = {name: values[0] for name, (_, values) in SETTINGS.items()}
+    # These two pass by themselves, as when the relay hasn't yet dropped an old connection.
+    while (error := dial_in(host, port, state)) in ("already-connected", "full"):
+        time.sleep(1)
+    sys.exit(0 if error is None else 1)
 
 
 if __name__ == "__main__":
