@@ -55,9 +55,9 @@ Then one rule holds: before it makes a detour through a setting, the relay looks
 detours use only quicker settings, and it takes the quickest route that it has found.
 
 That rule has a limit. Each look gives up after about a tenth of a second, and one that does leaves half
-as much to the next. So a quicker way can be missed among many tied settings, above all where the rules name
-both their old and their new values, and then the slow detour is taken after all. Nor does the rule compare routes
-whose slowest detours take the same time.
+as much to the next. So a quicker way can be missed among many tied settings, above all where the rules
+name both their old and their new values, and then the slow detour is taken after all. Nor does the rule
+compare routes whose slowest detours take the same time.
 
 ## Parking
 
@@ -78,8 +78,8 @@ and gives way as ever:
 - Each setting ends at its default or as this parking found it, unless the instrument rejects the way back.
 - No setting is left off its default if one allowed change, not yet rejected, would put it there.
 
-A rejected change isn't sent again until the count has restarted and run out again. When parking is over,
-the log has one line for it:
+It sends no rejected change again, and there's no new try until the count has restarted and run out again.
+When parking is over, the log has one line for it:
 
     parked the instrument at its defaults
     couldn't park the instrument: it rejected shutter=closed: stuck
@@ -197,8 +197,9 @@ line, and working out a route and its planned time.
 - Each command gets one reply before the next is read, and a request gets at most one answer.
 - A reading, a failed measurement or a rejection only goes to the request that it's about.
 - Your reading is the text of the instrument's reply to the `measure` that was sent for you.
-- A measurement only gets its answer once one whole line has been read or skipped. Which lines are too
-  long, and that skipping one keeps to the reply timeout and takes no more memory, are only tested.
+- Before you get a reading or `error failed`, one whole line of the instrument's has been read or skipped
+  for it. Which lines are too long, and that skipping one keeps to the reply timeout and takes no more
+  memory, are only tested.
 - When the relay lets go of the instrument, every request in line is given an answer. That it lets go
   when the instrument is lost or the relay stops, that your turn ever comes, and that you're told your
   answer in time, are only tested.
@@ -209,9 +210,9 @@ line, and working out a route and its planned time.
 - The record takes on a change exactly when the instrument replies `ok` with that command's number.
 - Once a change on a route is rejected, no measurement is taken by that route.
 - After a change that got no clear reply, no other command is sent on that connection.
-- While it takes turns, the relay never marks the connection as one that a shutdown may cut off and then
-  sends a change or a measurement, unless a ping's reply has cleared the mark. That the command then gets
-  its three seconds is only tested.
+- Once the instrument has dialed in, the relay never tells its listener that a shutdown needn't wait, and
+  then sends a change or a measurement with no ping answered in between. That a shutdown then gives the
+  command its three seconds is only tested.
 
 *Your wait*
 - If you've waited for the limit when a turn is picked, no later request gets that turn. Time spent
@@ -261,4 +262,4 @@ line, and working out a route and its planned time.
 - When the pretend meter dials in again, and when it ends.
 - That a line which has arrived before a command is never taken as its reply.
 - 300 scripts on the largest table, with and without parking, and 300 that each send a series ahead,
-  through the built program. So are 300 readings of 256 KiB, one of 400 MB and one that never ends.
+  through the built program. Also 300 readings of 256 KiB, one of 400 MB and one that never ends.

@@ -67,13 +67,8 @@ pub fn Link.change(
     succeeds and result is :accepted
   }
 
-  match @exchange(
-    edit connection,
-    "set",
-    " {choice.setting}={choice.value}",
-    change_time,
-    read_reply,
-  ) {
+  rest = " {choice.setting}={choice.value}"
+  match @exchange(edit connection, "set", rest, change_time, read_reply) {
     Reply { word: "ok", text: "" } => :accepted
     Reply { word: "rejected", text } => :rejected(text)
     else => fail Broken.bad_reply
