@@ -5,11 +5,16 @@ import server/scenarios {
   Checkpoint, checkpoint, close, connect_to, send_sigterm, wait, write_bytes, write_bytes_until,
 }
 import ./fixtures { light_meter }
-import ./peers { at_rest, dial_in, expect_goodbye, hang_up, post, receive, send }
+import ./peers {
+  answer_steadily, at_rest, dial_in, dial_in_demo, exchange, expect_command_at, expect_goodbye,
+  expect_measured, hang_up, parked, parking_log, post, receive, reply_last, send, time_since,
+}
 import ./setup { Choice }
 import ./worlds { World, numbers_of, random_world, words_of }
 
 fn with_relay(scene: fn()) { with_options("", scene) }
+
+fn with_parking(scene: fn()) { with_options("--park-after 500ms", scene) }
 
 fn with_options(options: Str, scene: fn()) {
   arguments = "--scripts 127.0.0.1:8090 --instrument 127.0.0.1:7001 {options}"
@@ -168,17 +173,6 @@ test "whatever the scripts do, the instrument gets a command every 15 s" with sc
       () => answer_steadily(40),
     )
   })
-}
-
-fn answer_steadily(command_count: Int) {
-  var reply = ""
-  for _ in 0..command_count {
-    reply = match exchange("meter", reply, 15.5s).words().list() {
-      ["measure", number] => "reading {number} 5\n"
-      ["set" | "ping", number, ..] => "ok {number}\n"
-      else => panic("no command came")
-    }
-  }
 }
 
 // ## Measuring
@@ -818,26 +812,6 @@ test "a script that measures again at once keeps its setup, and one that doesn't
 
 // ## Holding
 
-// The table of demo/meter.py.
-fn dial_in_demo() {
-  dial_in(
-    """
-      setting range 200 high low
-      setting filter 1000 clear dark infrared
-      setting shutter 50 closed open
-      forbid range=low filter=clear shutter=open
-      """,
-    "range=high filter=clear shutter=closed",
-  )
-}
-
-// Expects the next command to be measurement `number`, and `script` to be given its reading.
-fn expect_measured(script: Str, number: Int, reading: Str = "0 lux") {
-  expect post("meter", "") == "measure {number}\n"
-  expect post("meter", "reading {number} {reading}\n") == ""
-  expect post(script, "") == "reading {reading}\n"
-}
-
 test "nobody comes between a dark and a light reading in one hold" with scenarios {
   with_relay(() => {
     dial_in_demo()
@@ -1194,31 +1168,6 @@ test "an instrument that has spoken out of turn isn't held" with scenarios {
 
 // ## Parking
 
-fn with_parking(scene: fn()) { with_options("--park-after 500ms", scene) }
-
-fn time_since(since: Checkpoint) -> Duration { Duration.from_ms(checkpoint().at - since.at) }
-
-// Expects the instrument's next command to come `delay` after `since`, to within 10 ms.
-fn expect_command_at(since: Checkpoint, delay: Duration, command: Str) {
-  early = delay - 10ms - time_since(since)
-  expect early > 0s
-  expect exchange("meter", "", early) == ""
-  expect exchange("meter", "", 20ms) == "{command}\n"
-}
-
-// Sends the instrument's reply, expects no command to follow at once, and returns when it was sent.
-fn reply_last(reply: Str) -> Checkpoint {
-  sent = checkpoint()
-  expect post("meter", "{reply}\n") == ""
-  sent
-}
-
-fn parking_log(since: Checkpoint) -> List<Text> {
-  since.log_lines().filter(line => line.contains("park"))
-}
-
-const parked = "parked the instrument at its defaults"
-
 // Ann measures with the shutter open. Its change is command `number`. Returns when she was read.
 fn measure_in_light(number: Int) -> Checkpoint {
   expect post("ann", "set shutter=open\nmeasure\n") == "ok\n"
@@ -1295,20 +1244,13 @@ test "measurements put parking off, and other commands and refusals don't" with 
   })
 }
 
-// Returns when it dialed in.
-fn dial_in_at(lines: Str, position: Str) -> Checkpoint {
-  connect_to("meter", 7001)
-  sent = checkpoint()
-  expect post("meter", "{lines}\nready {position}\n") == "ok\n"
-  sent
-}
-
 const shutter_only = "setting shutter 50 closed open"
 
 test "a default that's rejected isn't tried again until the instrument has been used"
     with scenarios {
   with_parking(() => {
-    since = dial_in_at(shutter_only, "shutter=open")
+    since = checkpoint()
+    dial_in(shutter_only, "shutter=open")
     expect_command_at(since, 500ms, "set 1 shutter=closed")
     expect exchange("meter", "rejected 1 stuck\n", 2s) == ""
     expect parking_log(since) == ["couldn't park the instrument: it rejected shutter=closed: stuck"]
@@ -1327,7 +1269,8 @@ test "defaults that are all out of reach are logged once, and nothing is sent" w
     ("forbid a=off\nforbid b=off", "forbidden"),
   ])
   with_parking(() => {
-    since = dial_in_at("setting a 10 off on\nsetting b 10 off on\n{rules}", "a=on b=on")
+    since = checkpoint()
+    dial_in("setting a 10 off on\nsetting b 10 off on\n{rules}", "a=on b=on")
     expect exchange("meter", "", 2s) == ""
     expect post("ann", "set a=on b=on\nmeasure\n") == "ok\n"
     expect_measured("ann", 1)
@@ -1343,7 +1286,7 @@ test "a script's change restarts the count even if it's rejected, and so does a 
     ("set shutter=ajar\nhold 1", "set 1 shutter=ajar", "ok 1"),
   ])
   with_parking(() => {
-    _ = dial_in_at("{shutter_only} ajar", "shutter=open")
+    dial_in("{shutter_only} ajar", "shutter=open")
     expect post("ann", "{request}\n") == "ok\n"
     expect post("meter", "") == "{command}\n"
     wait(2s)
@@ -1354,7 +1297,8 @@ test "a script's change restarts the count even if it's rejected, and so does a 
 test "a ping, a request with no route and a hold that changes nothing don't restart the count"
     with scenarios {
   with_options("--park-after 20s", () => {
-    since = dial_in_at(stuck_table, "x=a y=a lamp=on")
+    since = checkpoint()
+    dial_in(stuck_table, "x=a y=a lamp=on")
     expect_command_at(since, 15s, "ping 1")
     expect send("meter", "ok 1\n") == ""
     expect send("ann", "set x=b y=b\nmeasure\n") == "ok\nerror unreachable\n"
@@ -1366,7 +1310,7 @@ test "a ping, a request with no route and a hold that changes nothing don't rest
 test "a held instrument isn't parked until the hold is over" with scenarios {
   is_released = each(true, false)
   with_parking(() => {
-    _ = dial_in_at(shutter_only, "shutter=open")
+    dial_in(shutter_only, "shutter=open")
     asked = checkpoint()
     expect post("ann", "set shutter=open\nhold 3000\n") == "ok\nheld\n"
     expect exchange("meter", "", 2s) == ""
@@ -1393,11 +1337,13 @@ test "a holder's measurement restarts the count, and its release doesn't" with s
 test "an instrument that dials in again gets a new count, and its new table's defaults"
     with scenarios {
   with_parking(() => {
-    since = dial_in_at(shutter_only, "shutter=open")
+    since = checkpoint()
+    dial_in(shutter_only, "shutter=open")
     expect post("ann", "show\n") == "setup shutter=closed\n"
     expect_command_at(since, 500ms, "set 1 shutter=closed")
     hang_up()
-    again = dial_in_at("setting shutter 50 shut closed open", "shutter=closed")
+    again = checkpoint()
+    dial_in("setting shutter 50 shut closed open", "shutter=closed")
     expect_command_at(again, 500ms, "set 1 shutter=shut")
     expect send("meter", "ok 1\n") == ""
     expect parking_log(since) == [parked]
@@ -1409,7 +1355,8 @@ const slow_pair = "setting a 1000 off on\nsetting b 1000 off on"
 
 // Returns once parking's first change is under way.
 fn begin_slow_parking() -> Checkpoint {
-  since = dial_in_at(slow_pair, "a=on b=on")
+  since = checkpoint()
+  dial_in(slow_pair, "a=on b=on")
   expect_command_at(since, 500ms, "set 1 a=off")
   since
 }
@@ -1559,7 +1506,8 @@ fn stuck_log(choice: Str) -> List<Text> {
 
 test "a stuck filter doesn't keep parking from closing the shutter" with scenarios {
   with_parking(() => {
-    since = dial_in_at("setting filter 10 clear dark\n{shutter_only}", "filter=dark shutter=open")
+    since = checkpoint()
+    dial_in("setting filter 10 clear dark\n{shutter_only}", "filter=dark shutter=open")
     expect play_changes("filter=clear") == "filter=clear shutter=closed"
     expect parking_log(since) == stuck_log("filter=clear")
   })
@@ -1572,7 +1520,8 @@ test "defaults that can't be reached don't keep parking from closing the shutter
     ("forbid a=off b=off", "a=off shutter=closed", "forbidden"),
   ])
   with_parking(() => {
-    since = dial_in_at("{slow_pair}\n{shutter_only}\n{rules}", "a=on b=on shutter=open")
+    since = checkpoint()
+    dial_in("{slow_pair}\n{shutter_only}\n{rules}", "a=on b=on shutter=open")
     expect play_changes("") == changes
     expect parking_log(since) == ["couldn't park the instrument: its defaults are {why}"]
   })
@@ -1595,7 +1544,8 @@ test "parking that fails closes a shutter that it opened, unless the way back is
     ("y=a x=b", "shutter=open x=a y=a x=b", "y=a"),
   ])
   with_parking(() => {
-    since = dial_in_at(shuttered_pair, "x=b y=b shutter=closed")
+    since = checkpoint()
+    dial_in(shuttered_pair, "x=b y=b shutter=closed")
     expect play_changes(stuck) == changes
     expect parking_log(since) == stuck_log(logged)
   })
@@ -1603,7 +1553,8 @@ test "parking that fails closes a shutter that it opened, unless the way back is
 
 test "parking that has failed gives way to a request too" with scenarios {
   with_parking(() => {
-    since = dial_in_at("setting filter 10 clear dark\n{slow_pair}", "filter=dark a=on b=on")
+    since = checkpoint()
+    dial_in("setting filter 10 clear dark\n{slow_pair}", "filter=dark a=on b=on")
     expect_command_at(since, 500ms, "set 1 filter=clear")
     expect post("meter", "rejected 1 stuck\n") == "set 2 a=off\n"
     expect post("ann", "set filter=dark a=on b=on\nmeasure\n") == "ok\n"
@@ -1628,7 +1579,8 @@ test "a way back that's rejected for one setting doesn't keep another from its o
     forbid x=a y=b gate=closed
     """
   with_parking(() => {
-    since = dial_in_at(lines, "x=b y=b shutter=closed gate=closed")
+    since = checkpoint()
+    dial_in(lines, "x=b y=b shutter=closed gate=closed")
     (stuck, other) = each([("gate", "shutter"), ("shutter", "gate")])
     expect play_changes("y=a {stuck}=closed").contains("{other}=closed")
     expect parking_log(since) == stuck_log("y=a")
@@ -1643,7 +1595,8 @@ test "defaults that are too hard to find don't keep parking from closing the shu
   all_on = channels.map(name => "{name}=on").join(" ")
   settings = channels.map(name => "setting {name} 1 off on\n").join("")
   with_parking(() => {
-    since = dial_in_at(
+    since = checkpoint()
+    dial_in(
       "{settings}{stuck_table}\nforbid x=a y=b {all_on}\n{shutter_only}",
       "{all_on} x=b y=b lamp=off shutter=open",
     )
@@ -1698,7 +1651,8 @@ test "however parking fails, it leaves nothing that it could put right" with sce
   with_parking(() => {
     for _ in 0..100 {
       (world, start) = draw_parking(edit rng)
-      since = dial_in_at(world.lines(), words_of(start))
+      since = checkpoint()
+      dial_in(world.lines(), words_of(start))
       (end, rejected) = play_parking(world, start, edit rng)
       for i, value in end {
         if value == 0 { continue }
@@ -1753,13 +1707,6 @@ fn PlayedMeter.turn(edit self, choice: Str) {
 
 fn PlayedMeter.position(self) -> Text {
   @values.map((setting, value) => "{setting}={value}").join(" ")
-}
-
-// Sends text, and returns the next line, or "" if none comes in time.
-fn exchange(connection: Str, text: Str, timeout: Duration) -> Text {
-  write_bytes_until(connection, text, timeout, reply => reply.bytes().ends_with("\n"))
-    .bytes()
-    .utf8_lossy()
 }
 
 // Answers the relay until it falls silent. With `is_flaky`, it rejects some changes, and hangs up
@@ -1864,7 +1811,7 @@ test "a script is served at its limit, though closer ones keep the instrument bu
         play_script("far", 1, 1)
 
         // That's the limit, the turn in progress, and its own five commands of 100 ms each.
-        expect 10_000 <= checkpoint().at - since.at <= 11_000
+        expect 10s <= time_since(since) <= 11s
       },
     )
   })
@@ -2087,7 +2034,7 @@ test "a shutdown doesn't wait for an idle script or instrument" with scenarios {
     since = checkpoint()
     send_sigterm()
     expect since.exit_codes() == [0]
-    expect checkpoint().at - since.at < 1000
+    expect time_since(since) < 1s
   })
 }
 
@@ -2111,7 +2058,7 @@ test "a shutdown doesn't wait for a hold" with scenarios {
     since = checkpoint()
     send_sigterm()
     expect since.exit_codes() == [0]
-    expect checkpoint().at - since.at < 1000
+    expect time_since(since) < 1s
     expect receive("bob") == "error instrument-lost\n"
   })
 }
@@ -2150,7 +2097,8 @@ test "at a shutdown, parking's change under way is finished, and the rest are dr
   pace = each(1ms, 1s, 2800ms, 10s)
   follows_hold = each(false, true)
   with_parking(() => {
-    dialed = dial_in_at(slow_pair, "a=on b=on")
+    dialed = checkpoint()
+    dial_in(slow_pair, "a=on b=on")
     if follows_hold {
       expect post("ann", "set a=on b=on\nhold 300\n") == "ok\nheld\n"
     }
@@ -2175,7 +2123,8 @@ test "at a shutdown, parking's change under way is finished, and the rest are dr
 
 test "at a shutdown, a failed parking stops after the change under way too" with scenarios {
   with_parking(() => {
-    since = dial_in_at("setting filter 10 clear dark\n{slow_pair}", "filter=dark a=on b=on")
+    since = checkpoint()
+    dial_in("setting filter 10 clear dark\n{slow_pair}", "filter=dark a=on b=on")
     expect_command_at(since, 500ms, "set 1 filter=clear")
     expect post("meter", "rejected 1 stuck\n") == "set 2 a=off\n"
     _ = tasks.all(send_sigterm, () => {
@@ -2191,7 +2140,8 @@ test "at a shutdown, a failed parking stops after the change under way too" with
 test "a shutdown doesn't wait for parking that hasn't begun, even if it's due" with scenarios {
   (delay, request) = each([(500ms, "reset"), (1h, "reset"), (200ms, "set shutter=open\nhold 9000")])
   with_options("--park-after {delay}", () => {
-    since = dial_in_at(shutter_only, "shutter=open")
+    since = checkpoint()
+    dial_in(shutter_only, "shutter=open")
     _ = post("ann", "{request}\n")
     wait(495ms - time_since(since))
     send_sigterm()
