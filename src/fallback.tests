@@ -1,13 +1,12 @@
-import ./fixtures { catalog_of, setup_of }
+import ./fixtures { catalog_of, channel_names, channel_settings, channels_at, setup_of }
 
 // The shutter can only close once each of four stages is back in, and they move in order. The
 // channels are tied to them by rules that add nothing, and are too many to search.
 test "the way back is retraced where a search for one gives up" {
   set_time_limit(120s)
-  channels = List.filled_by(58, i => "ch{i}")
-  all_on = channels.map(name => "{name}=on").join(" ")
+  all_on = channels_at(58, "on")
   rules = catalog_of("""
-    {channels.map(name => "setting {name} 1 off on").join("\n")}
+    {channel_settings(58, 1)}
     setting shutter 10 closed open
     {["w", "x", "y", "z"].map(name => "setting {name} 10 out in").join("\n")}
     forbid shutter=closed w=out
@@ -15,7 +14,7 @@ test "the way back is retraced where a search for one gives up" {
     forbid x=in y=out
     forbid y=in z=out
     forbid shutter=closed w=out {all_on}
-    forbid shutter=closed w=out {all_on.replace("=on", "=off")}
+    forbid shutter=closed w=out {channels_at(58, "off")}
     """)
 
   var position = setup_of("w=in x=in y=in z=in {all_on}"), trail = Trail()
@@ -38,5 +37,5 @@ test "the way back is retraced where a search for one gives up" {
   }
 
   expect next_steps(rules, position, trail)
-    == channels.map(setting => Choice { setting, value: "off" })
+    == channel_names(58).map(setting => Choice { setting, value: "off" })
 }

@@ -4,10 +4,14 @@ import tasks
 import server/scenarios {
   Checkpoint, checkpoint, close, connect_to, send_sigterm, wait, write_bytes, write_bytes_until,
 }
-import ./fixtures { light_meter }
+import ./fixtures {
+  channel_settings, channels_at, gated_table, light_meter, shutter_only, slow_lamp, slow_pair,
+  stuck_table, x_and_y, x_and_y_rules,
+}
 import ./peers {
-  answer_steadily, at_rest, dial_in, dial_in_demo, exchange, expect_command_at, expect_goodbye,
-  expect_measured, hang_up, parked, parking_log, post, receive, reply_last, send, time_since,
+  answer_steadily, at_rest, begin_failed_parking, dial_in, dial_in_demo, exchange,
+  expect_command_at, expect_goodbye, expect_measured, hang_up, parked, parking_log, post, receive,
+  reply_last, send, time_since,
 }
 import ./setup { Choice }
 import ./worlds { World, numbers_of, random_world, words_of }
@@ -136,14 +140,10 @@ test "an idle instrument keeps its place only while it answers pings" with scena
   })
 }
 
-// x and y can't change, since either step would be forbidden.
-const stuck_table =
-  "setting x 1 a b\nsetting y 1 a b\nsetting lamp 60000 off on\nforbid x=a y=b\nforbid x=b y=a"
-
 test "a dead instrument loses its place while a script asks for what can't be reached"
     with scenarios {
   with_relay(() => {
-    dial_in(stuck_table, "x=a y=a lamp=off")
+    dial_in(stuck_table([slow_lamp]), "x=a y=a lamp=off")
     expect send("ann", "set x=b y=b\n") == "ok\n"
     for _ in 0..5 {
       _ = send("ann", "measure\n")
@@ -152,7 +152,7 @@ test "a dead instrument loses its place while a script asks for what can't be re
 
     expect receive("meter") == "ping 1\nerror no-reply\n"
     hang_up()
-    dial_in(stuck_table, "x=b y=b lamp=off")
+    dial_in(stuck_table([slow_lamp]), "x=b y=b lamp=off")
   })
 }
 
@@ -160,7 +160,7 @@ test "a dead instrument loses its place while a script asks for what can't be re
 test "whatever the scripts do, the instrument gets a command every 15 s" with scenarios {
   var rng = random.new(u64(each(0..8)))
   with_options("--linger {each("100ms", "1m")} --max-wait 1m", () => {
-    dial_in(stuck_table, "x=a y=a lamp=off")
+    dial_in(stuck_table([slow_lamp]), "x=a y=a lamp=off")
     _ = tasks.all(
       () => {
         for _ in 0..12 {
@@ -197,7 +197,7 @@ test "each script's settings are restored in a safe order before its measurement
 test "nothing is measured for a script whose last request can't be met" with scenarios {
   with_relay(() => {
     expect send("ann", "measure\n") == "error no-instrument\n"
-    dial_in("setting x 1 a b\nsetting y 1 a b\nforbid x=a y=b\nforbid x=b y=a", "x=a y=a")
+    dial_in(stuck_table(), "x=a y=a")
     expect send("ann", "set x=c\nmeasure\n")
       == "warning unknown-value x=c\nerror unknown-value x=c\n"
     expect send("ann", "set x=b\nmeasure\n")
@@ -219,23 +219,9 @@ test "a rejected change is sent again next time, and an accepted one isn't" with
   })
 }
 
-// A table in which x and y only change while the gate is at one of `shut_values`.
-fn dial_in_gated(shut_values: Str, position: Str = "x=a y=a gate=open") {
-  dial_in(
-    """
-      setting x 1 a b
-      setting y 1 a b
-      setting gate 1 open {shut_values}
-      forbid x=a y=b gate=open
-      forbid x=b y=a gate=open
-      """,
-    position,
-  )
-}
-
 test "a rejected detour is replaced by another" with scenarios {
   with_relay(() => {
-    dial_in_gated("left right")
+    dial_in(gated_table("left right"), "x=a y=a gate=open")
     expect post("ann", "set x=b y=b\nmeasure\n") == "ok\n"
     expect receive("meter") == "set 1 gate=left\n"
     expect send("meter", "rejected 1\n") == "set 2 gate=right\n"
@@ -248,17 +234,7 @@ test "a rejected detour is replaced by another" with scenarios {
 
 test "another route starts from where the instrument got to" with scenarios {
   with_relay(() => {
-    dial_in(
-      """
-        setting units 1 lux watts
-        setting x 1 a b
-        setting y 1 a b
-        setting gate 1 open left right
-        forbid x=a y=b gate=open
-        forbid x=b y=a gate=open
-        """,
-      "units=lux x=a y=a gate=open",
-    )
+    dial_in("setting units 1 lux watts\n{gated_table("left right")}", "units=lux x=a y=a gate=open")
     expect post("ann", "set units=watts x=b y=b\nmeasure\n") == "ok\n"
     expect receive("meter") == "set 1 units=watts\n"
     expect send("meter", "ok 1\n") == "set 2 gate=left\n"
@@ -269,7 +245,7 @@ test "another route starts from where the instrument got to" with scenarios {
 test "a turn ends when it runs out of detours, or three have been rejected" with scenarios {
   (shut_values, tries) = each([("1", 1), ("1 2 3 4", 3)])
   with_relay(() => {
-    dial_in_gated(shut_values)
+    dial_in(gated_table(shut_values), "x=a y=a gate=open")
     expect post("ann", "set x=b y=b\nmeasure\n") == "ok\n"
     var command = receive("meter")
     for n in 1..=tries {
@@ -368,7 +344,7 @@ test "once the instrument has spoken out of turn, it's sent no further command" 
 
 test "a change gets its own time and the reply timeout, however the reply trickles" with scenarios {
   with_relay(() => {
-    dial_in("setting lamp 60000 off on", "lamp=off")
+    dial_in(slow_lamp, "lamp=off")
     expect post("ann", "set lamp=on\nmeasure\n") == "ok\n"
     wait(85s)
     expect send("meter", "o") == "set 1 lamp=on\n"
@@ -377,7 +353,7 @@ test "a change gets its own time and the reply timeout, however the reply trickl
     expect receive("ann") == "error instrument-lost\n"
 
     // The change went through after all.
-    dial_in("setting lamp 60000 off on", "lamp=on")
+    dial_in(slow_lamp, "lamp=on")
     expect post("ann", "measure\n") == ""
     expect receive("meter") == "measure 1\n"
   })
@@ -711,13 +687,11 @@ test "twelve scripts go closest first, or in order of arrival once they're overd
 fn dial_in_with_lamp(lamp_time: Duration) {
   dial_in(
     """
-      setting x 1 a b
-      setting y 1 a b
+      {x_and_y()}
       setting z 900 a b
       setting gate 1 open shut
       setting lamp {lamp_time.ms()} on off
-      forbid x=a y=b gate=open lamp=on
-      forbid x=b y=a gate=open lamp=on
+      {x_and_y_rules("gate=open lamp=on")}
       """,
     "x=a y=a z=a gate=open lamp=on",
   )
@@ -762,10 +736,7 @@ test "a turn that passed nobody takes another route, however long" with scenario
 
 test "only the script whose setup can't be reached is told so" with scenarios {
   with_relay(() => {
-    dial_in(
-      "setting x 1 a b\nsetting y 1 a b\nsetting z 900 a b\nforbid x=a y=b\nforbid x=b y=a",
-      "x=a y=a z=a",
-    )
+    dial_in(stuck_table(["setting z 900 a b"]), "x=a y=a z=a")
     expect post("ann", "measure\n") == ""
     expect post("bob", "set z=b\nmeasure\n") == "ok\n"
     expect post("cy", "set x=b y=b\nmeasure\n") == "ok\n"
@@ -780,10 +751,7 @@ test "only the script whose setup can't be reached is told so" with scenarios {
 // forever.
 test "a setup that can't be reached isn't looked at before an overdue one" with scenarios {
   with_relay(() => {
-    dial_in(
-      "setting x 1 a b\nsetting y 1 a b\nsetting z 900 a b\nforbid x=a y=b\nforbid x=b y=a",
-      "x=a y=a z=a",
-    )
+    dial_in(stuck_table(["setting z 900 a b"]), "x=a y=a z=a")
     expect post("ann", "measure\n") == ""
     expect post("bob", "set z=b\nmeasure\n") == "ok\n"
     expect post("cy", "set x=b y=b\nmeasure\n") == "ok\n"
@@ -1007,7 +975,7 @@ test "a hold that passed someone takes another route only if all of it is within
 test "no pause follows a hold, however it ends" with scenarios {
   (ending, reply) = each([("release\n", "ok\n"), ("", "")])
   with_options("--linger 1m", () => {
-    dial_in("setting lamp 60000 off on", "lamp=off")
+    dial_in(slow_lamp, "lamp=off")
     expect send("ann", "measure\nhold 1000\nmeasure\n") == ""
     expect post("bob", "set lamp=on\nmeasure\n") == "ok\n"
     expect receive("meter") == "measure 1\n"
@@ -1022,7 +990,7 @@ test "a hold can get a measurement's errors, and then its series is refused" wit
   with_relay(() => {
     expect send("ann", "release\nhold 60001\nhold 5\nmeasure\nrelease\nmeasure\n")
       == "ok\nerror hold-too-long\nerror no-instrument\nerror not-held\nok\nerror no-instrument\n"
-    dial_in(stuck_table, "x=a y=a lamp=off")
+    dial_in(stuck_table([slow_lamp]), "x=a y=a lamp=off")
     for (change, reply, problem) in [
       ("x=c", "warning unknown-value x=c", "unknown-value x=c"),
       ("x=b", "warning forbidden x=b y=a", "forbidden x=b y=a"),
@@ -1044,7 +1012,7 @@ test "a hold can get a measurement's errors, and then its series is refused" wit
 test "a hold outlasts each error of its holder, and others are only kept from the instrument"
     with scenarios {
   with_relay(() => {
-    dial_in(stuck_table, "x=a y=a lamp=off")
+    dial_in(stuck_table([slow_lamp]), "x=a y=a lamp=off")
     expect send("ann", "hold 9000\n") == "held\n"
     expect post("cy", "hold 5\n") == ""
     expect send("ann", "set x=b\nmeasure\nset y=b\nmeasure\nhold 60001\nreset\nmeasure\n") == """
@@ -1064,7 +1032,7 @@ test "a hold outlasts each error of its holder, and others are only kept from th
       error forbidden x=b y=a
       error not-held
       table 5
-      {stuck_table}
+      {stuck_table([slow_lamp])}
 
       """
     expect receive("meter") == "measure 1\n"
@@ -1244,8 +1212,6 @@ test "measurements put parking off, and other commands and refusals don't" with 
   })
 }
 
-const shutter_only = "setting shutter 50 closed open"
-
 test "a default that's rejected isn't tried again until the instrument has been used"
     with scenarios {
   with_parking(() => {
@@ -1298,7 +1264,7 @@ test "a ping, a request with no route and a hold that changes nothing don't rest
     with scenarios {
   with_options("--park-after 20s", () => {
     since = checkpoint()
-    dial_in(stuck_table, "x=a y=a lamp=on")
+    dial_in(stuck_table([slow_lamp]), "x=a y=a lamp=on")
     expect_command_at(since, 15s, "ping 1")
     expect send("meter", "ok 1\n") == ""
     expect send("ann", "set x=b y=b\nmeasure\n") == "ok\nerror unreachable\n"
@@ -1350,8 +1316,6 @@ test "an instrument that dials in again gets a new count, and its new table's de
     expect send("ann", "show\n") == "setup shutter=closed\n"
   })
 }
-
-const slow_pair = "setting a 1000 off on\nsetting b 1000 off on"
 
 // Returns once parking's first change is under way.
 fn begin_slow_parking() -> Checkpoint {
@@ -1419,7 +1383,7 @@ test "parking goes around a rejected detour, even if it gives way in between" wi
   gives_way = each(false, true)
   with_parking(() => {
     since = checkpoint()
-    dial_in_gated("left right", "x=b y=b gate=open")
+    dial_in(gated_table("left right"), "x=b y=b gate=open")
     expect receive("meter") == "set 1 gate=left\n"
     if gives_way { expect post("ann", "set x=b y=b\nhold 1\n") == "ok\n" }
     expect send("meter", "rejected 1 jammed\n") == "set 2 gate=right\n"
@@ -1436,7 +1400,7 @@ test "parking ends when it runs out of detours, or three are rejected, and then 
   (shut_values, tries) = each([("1", 1), ("1 2 3 4", 3)])
   with_parking(() => {
     since = checkpoint()
-    dial_in_gated(shut_values, "x=b y=b gate=open")
+    dial_in(gated_table(shut_values), "x=b y=b gate=open")
     var command = receive("meter")
     for n in 1..=tries {
       expect command == "set {n} gate={n}\n"
@@ -1453,7 +1417,7 @@ test "parking ends when it runs out of detours, or three are rejected, and then 
 
 test "a request doesn't wait for parking's next route" with scenarios {
   with_parking(() => {
-    dial_in_gated("left right", "x=b y=b gate=open")
+    dial_in(gated_table("left right"), "x=b y=b gate=open")
     expect receive("meter") == "set 1 gate=left\n"
     expect post("ann", "set x=b y=b\nmeasure\n") == "ok\n"
     expect send("meter", "rejected 1\n") == "measure 2\n"
@@ -1528,13 +1492,8 @@ test "defaults that can't be reached don't keep parking from closing the shutter
 }
 
 // x and y may only differ while the shutter is open.
-const shuttered_pair = """
-  setting x 10 a b
-  setting y 10 a b
-  setting shutter 10 closed open
-  forbid x=a y=b shutter=closed
-  forbid x=b y=a shutter=closed
-  """
+const shuttered_pair =
+  "{x_and_y(10)}\nsetting shutter 10 closed open\n{x_and_y_rules("shutter=closed")}"
 
 test "parking that fails closes a shutter that it opened, unless the way back is rejected"
     with scenarios {
@@ -1553,10 +1512,7 @@ test "parking that fails closes a shutter that it opened, unless the way back is
 
 test "parking that has failed gives way to a request too" with scenarios {
   with_parking(() => {
-    since = checkpoint()
-    dial_in("setting filter 10 clear dark\n{slow_pair}", "filter=dark a=on b=on")
-    expect_command_at(since, 500ms, "set 1 filter=clear")
-    expect post("meter", "rejected 1 stuck\n") == "set 2 a=off\n"
+    since = begin_failed_parking()
     expect post("ann", "set filter=dark a=on b=on\nmeasure\n") == "ok\n"
     expect exchange("meter", "", 800ms) == ""
     expect send("meter", "ok 2\n") == "set 3 a=on\n"
@@ -1572,12 +1528,7 @@ test "parking that has failed gives way to a request too" with scenarios {
 }
 
 test "a way back that's rejected for one setting doesn't keep another from its own" with scenarios {
-  lines = """
-    {shuttered_pair}
-    setting gate 1 closed open
-    forbid x=b y=a gate=closed
-    forbid x=a y=b gate=closed
-    """
+  lines = "{shuttered_pair}\nsetting gate 1 closed open\n{x_and_y_rules("gate=closed")}"
   with_parking(() => {
     since = checkpoint()
     dial_in(lines, "x=b y=b shutter=closed gate=closed")
@@ -1591,16 +1542,17 @@ test "a way back that's rejected for one setting doesn't keep another from its o
 test "defaults that are too hard to find don't keep parking from closing the shutter"
     with scenarios {
   set_time_limit(120s)
-  channels = List.filled_by(20, i => "ch{i}")
-  all_on = channels.map(name => "{name}=on").join(" ")
-  settings = channels.map(name => "setting {name} 1 off on\n").join("")
+  all_on = channels_at(20, "on")
+  lines = """
+    {channel_settings(20, 1)}
+    {stuck_table([slow_lamp])}
+    forbid x=a y=b {all_on}
+    {shutter_only}
+    """
   with_parking(() => {
     since = checkpoint()
-    dial_in(
-      "{settings}{stuck_table}\nforbid x=a y=b {all_on}\n{shutter_only}",
-      "{all_on} x=b y=b lamp=off shutter=open",
-    )
-    expect play_changes("") == "{all_on.replace("=on", "=off")} shutter=closed"
+    dial_in(lines, "{all_on} x=b y=b lamp=off shutter=open")
+    expect play_changes("") == "{channels_at(20, "off")} shutter=closed"
     expect parking_log(since)
       == ["couldn't park the instrument: a route to its defaults is too hard to find"]
   })
@@ -1961,7 +1913,7 @@ test "at a shutdown, the turn in progress finishes and the rest are told" with s
 
 test "at a shutdown, scripts are told even if the turn in progress can't finish" with scenarios {
   with_relay(() => {
-    dial_in("setting lamp 60000 off on", "lamp=off")
+    dial_in(slow_lamp, "lamp=off")
     expect post("ann", "set lamp=on\nmeasure\n") == "ok\n"
     expect post("bob", "measure\n") == ""
     expect receive("meter") == "set 1 lamp=on\n"
@@ -2123,10 +2075,7 @@ test "at a shutdown, parking's change under way is finished, and the rest are dr
 
 test "at a shutdown, a failed parking stops after the change under way too" with scenarios {
   with_parking(() => {
-    since = checkpoint()
-    dial_in("setting filter 10 clear dark\n{slow_pair}", "filter=dark a=on b=on")
-    expect_command_at(since, 500ms, "set 1 filter=clear")
-    expect post("meter", "rejected 1 stuck\n") == "set 2 a=off\n"
+    since = begin_failed_parking()
     _ = tasks.all(send_sigterm, () => {
       expect not write_bytes("meter", "", 1s).is_closed()
       expect send("meter", "ok 2\n") == ""

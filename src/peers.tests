@@ -2,7 +2,7 @@
 import server/scenarios {
   Checkpoint, checkpoint, close, connect_to, wait, write_bytes, write_bytes_until,
 }
-import ./fixtures { light_meter }
+import ./fixtures { light_meter, slow_pair }
 
 // ## On any connection
 
@@ -80,7 +80,7 @@ pub fn answer_steadily(command_count: Int) {
   }
 }
 
-// ## The clock and the log
+// ## Timing
 
 pub fn time_since(since: Checkpoint) -> Duration { Duration.from_ms(checkpoint().at - since.at) }
 
@@ -99,8 +99,20 @@ pub fn reply_last(reply: Str) -> Checkpoint {
   sent
 }
 
+// ## Parking
+
 pub const parked = "parked the instrument at its defaults"
 
 pub fn parking_log(since: Checkpoint) -> List<Text> {
   since.log_lines().filter(line => line.contains("park"))
+}
+
+// With --park-after 500ms, parking finds the filter stuck, and then its a=off is under way.
+// Returns when the instrument dialed in.
+pub fn begin_failed_parking() -> Checkpoint {
+  since = checkpoint()
+  dial_in("setting filter 10 clear dark\n{slow_pair}", "filter=dark a=on b=on")
+  expect_command_at(since, 500ms, "set 1 filter=clear")
+  expect post("meter", "rejected 1 stuck\n") == "set 2 a=off\n"
+  since
 }

@@ -1,5 +1,8 @@
 import random
-import ./fixtures { catalog_of, light_meter, setup_of }
+import ./fixtures {
+  catalog_of, channel_names, channel_settings, channels_at, gated_table, light_meter, setup_of,
+  stuck_table, x_and_y, x_and_y_rules,
+}
 import ./worlds { World, numbers_of, random_world, words_of }
 
 fn steps_between(lines: Str, from: Str, to: Str) -> Text {
@@ -33,22 +36,14 @@ test "a setting that's already right is moved out of the way, and put back" {
 }
 
 test "two allowed setups may have no route between them" {
-  lines = "setting x 1 a b\nsetting y 1 a b\nforbid x=a y=b\nforbid x=b y=a"
-  expect steps_between(lines, "", "x=b y=b") == "unreachable"
+  expect steps_between(stuck_table(), "", "x=b y=b") == "unreachable"
 }
 
 // ## Large tables
 
-// x and y can only change while the gate is shut, and `count` settings more have a and b to choose.
-fn gated(count: Size, gate: Str) -> Text {
-  more = List.filled_by(count, i => "setting s{i} 1 a b\n").join("")
-  """
-    setting x 1 a b
-    setting y 1 a b
-    setting gate 1000 {gate}
-    {more}forbid x=a y=b gate=open
-    forbid x=b y=a gate=open
-    """
+// A table with a slow gate, in which `count` settings more have a and b to choose.
+fn gated(count: Size, shut_values: Str) -> Text {
+  gated_table(shut_values, 1000) + List.filled_by(count, i => "\nsetting s{i} 1 a b").join("")
 }
 
 // Ties the first `count` of the other settings to the gate, by a rule that's never in the way.
@@ -59,61 +54,57 @@ fn tied(count: Size) -> Text {
 fn all_at_b(count: Size) -> Text { "x=b y=b {List.filled_by(count, i => "s{i}=b").join(" ")}" }
 
 test "settings that no rule ties together don't slow each other's search" {
-  expect steps_between(gated(61, "open shut"), "", all_at_b(61)).ends_with(" in 2063")
-  expect steps_between(gated(61, "open"), "", all_at_b(61)) == "unreachable"
+  expect steps_between(gated(61, "shut"), "", all_at_b(61)).ends_with(" in 2063")
+  expect steps_between(gated(61, ""), "", all_at_b(61)) == "unreachable"
 }
 
 test "with too many orders to compare, a route is still found, or the search says it gave up" {
   set_time_limit(120s)
-  expect steps_between("{gated(61, "open shut")}\n{tied(61)}", "", all_at_b(61))
-    .ends_with(" in 2063")
-  expect steps_between("{gated(61, "open")}\n{tied(61)}", "", all_at_b(61)) == "too_hard"
+  expect steps_between("{gated(61, "shut")}\n{tied(61)}", "", all_at_b(61)).ends_with(" in 2063")
+  expect steps_between("{gated(61, "")}\n{tied(61)}", "", all_at_b(61)) == "too_hard"
 }
 
 // x and y only differ while the lamp is off or the shutter is closed, and the channels are tied to
 // both. There are too many orders of those to compare.
 test "with many channels, the detour is still through the quicker setting" {
   set_time_limit(120s)
-  channels = List.filled_by(each(14, 60), i => "ch{i}")
+  count = each(14, 60)
   (lamp_ms, shutter_ms, spared) = each([(600_000, 50, "lamp"), (50, 600_000, "shutter")])
   pair = ["setting lamp {lamp_ms} on off", "setting shutter {shutter_ms} open closed"]
   lines = """
     {each(pair.join("\n"), pair.reversed().join("\n"))}
-    setting x 10 a b
-    setting y 10 a b
-    {channels.map(name => "setting {name} 10 off on").join("\n")}
-    forbid x=a y=b lamp=on shutter=open
-    forbid x=b y=a lamp=on shutter=open
-    {channels.map(name => "forbid lamp=off shutter=closed {name}=on").join("\n")}
+    {x_and_y(10)}
+    {channel_settings(count, 10)}
+    {x_and_y_rules("lamp=on shutter=open")}
+    {channel_names(count).map(name => "forbid lamp=off shutter=closed {name}=on").join("\n")}
     """
-  steps = steps_between(lines, "", "x=b y=b {channels.map(name => "{name}=on").join(" ")}")
-  expect not steps.contains(spared) and steps.ends_with(" in {120 + 10 * channels.size}")
+  steps = steps_between(lines, "", "x=b y=b {channels_at(count, "on")}")
+  expect not steps.contains(spared) and steps.ends_with(" in {120 + 10 * count}")
 }
 
 // x and y differ while the lamp is off, or while all three shutters are closed.
 test "a longer detour through quicker settings is taken, but only if it's quicker in all" {
   set_time_limit(120s)
-  channels = List.filled_by(58, i => "ch{i}")
   rule = each("lamp=off s1=closed", "s1=closed")
   (lamp_ms, detour_ms) = each([(600_000, 300), (140, 280)])
-  var lines = "setting lamp {lamp_ms} on off\nsetting x 1 a b\nsetting y 1 a b"
+  var lines = "setting lamp {lamp_ms} on off\n{x_and_y()}"
   for shutter in ["s1", "s2", "s3"] {
     lines.add("\nsetting {shutter} 50 open closed")
-    lines.add("\nforbid x=a y=b lamp=on {shutter}=open\nforbid x=b y=a lamp=on {shutter}=open")
+    lines.add("\n{x_and_y_rules("lamp=on {shutter}=open")}")
   }
 
-  for name in channels {
+  for name in channel_names(58) {
     lines.add("\nsetting {name} 1 off on\nforbid {rule} {name}=on")
   }
 
-  expect steps_between(lines, "", "x=b y=b {channels.map(name => "{name}=on").join(" ")}")
+  expect steps_between(lines, "", "x=b y=b {channels_at(58, "on")}")
     .ends_with(" in {60 + detour_ms}")
 }
 
 // Rules name both values of each channel, and each takes a time of its own, so many looks give up.
 test "a slow detour is still taken if no look finds a quicker one" {
   set_time_limit(120s)
-  var lines = gated(0, "open shut")
+  var lines = gated(0, "shut")
   for i in 0..61 { lines.add("\nsetting s{i} {i + 2} a b") }
 
   lines.add("\nforbid x=a y=b gate=open {all_at_b(61).trim_prefix("x=b y=b ")}")
