@@ -1,8 +1,8 @@
-// These tests run the real main on a simulated network and clock.
+// Runs the real main on a simulated network and clock. The tests in scenes/ all start from here.
 import random
 import tasks
 import server/scenarios {
-  Checkpoint, checkpoint, close, connect_to, send_sigterm, wait, write_bytes, write_bytes_until,
+  Checkpoint, checkpoint, close, connect_to, send_sigterm, wait, write_bytes,
 }
 import ./fixtures {
   channel_settings, channels_at, gated_table, light_meter, shutter_only, slow_lamp, slow_pair,
@@ -16,163 +16,13 @@ import ./peers {
 import ./setup { Choice }
 import ./worlds { World, numbers_of, random_world, words_of }
 
-fn with_relay(scene: fn()) { with_options("", scene) }
+pub fn with_relay(scene: fn()) { with_options("", scene) }
 
-fn with_parking(scene: fn()) { with_options("--park-after 500ms", scene) }
+pub fn with_parking(scene: fn()) { with_options("--park-after 500ms", scene) }
 
-fn with_options(options: Str, scene: fn()) {
+pub fn with_options(options: Str, scene: fn()) {
   arguments = "--scripts 127.0.0.1:8090 --instrument 127.0.0.1:7001 {options}"
   scenarios.run(main, settings: arguments.words().list(), scene)
-}
-
-// ## A script's setup
-
-test "each script has its own setup, however long it pauses" with scenarios {
-  with_relay(() => {
-    dial_in("setting range 0 mid low high\nsetting gain 0 1 10", "range=high gain=10")
-    expect send("ann", "set range=low gain=1\n\nset gain=10\r\n") == "ok\nok\n"
-    expect send("bob", "set range=high\nshow\n") == "ok\nsetup range=high gain=1\n"
-    expect send("bob", "reset\nshow\n") == "ok\nsetup range=mid gain=1\n"
-    hang_up()
-    wait(3h)
-    expect send("ann", "show\n") == "setup range=low gain=10\n"
-  })
-}
-
-test "nothing is run after a line that can't be followed" with scenarios {
-  with_relay(() => {
-    for line in ["set", "set range low", "set a=1 a=2", "show me", "SHOW"] {
-      expect_goodbye("ann", "{line}\nshow\n", "error bad-command\n")
-    }
-
-    expect_goodbye("ann", "set a={"x".repeat(17_000)}\nshow\n", "error too-long\n")
-    expect send("ann", "set {List.filled_by(128, i => "s{i}=1").join(" ")}\n")
-      == "warning no-instrument\n"
-    expect_goodbye("ann", "set another=1\nshow\n", "error too-many-settings\n")
-  })
-}
-
-test "a setup that the instrument can't take is remembered, with a warning" with scenarios {
-  with_relay(() => {
-    expect send("ann", "set range=low\n") == "warning no-instrument\n"
-    dial_in()
-    expect send("ann", "set shutter=open\n")
-      == "warning forbidden range=low filter=clear shutter=open\n"
-    expect send("ann", "set filter=drak\n") == "warning unknown-value filter=drak\n"
-    expect send("ann", "set filter=dark\nshow\n")
-      == "ok\nsetup range=low shutter=open filter=dark units=lux\n"
-  })
-}
-
-test "a setting that a script never named stays put when the defaults change" with scenarios {
-  with_relay(() => {
-    dial_in("setting range 0 high low\nsetting units 0 lux watts", "range=high units=lux")
-    expect send("ann", "set range=low\n") == "ok\n"
-    hang_up()
-    dial_in("setting range 0 high low\nsetting units 0 watts lux", "range=high units=lux")
-    expect send("ann", "show\n") == "setup range=low units=lux\n"
-    expect send("bob", "show\n") == "setup range=high units=watts\n"
-  })
-}
-
-test "a script that has only read the table keeps the defaults that it read" with scenarios {
-  with_relay(() => {
-    dial_in("setting units 0 lux watts", "units=lux")
-    expect send("ann", "table\n") == "table 1\nsetting units 0 lux watts\n"
-    hang_up()
-    dial_in("setting units 0 watts lux", "units=lux")
-    expect post("ann", "measure\n") == ""
-    expect receive("meter") == "measure 1\n"
-  })
-}
-
-// ## Dialing in
-
-test "scripts can read the table while the instrument is connected" with scenarios {
-  with_relay(() => {
-    expect send("ann", "table\n") == "error no-instrument\n"
-    dial_in()
-    expect send("ann", "table\n") == "table 6\n{light_meter}\n"
-    hang_up()
-    expect send("ann", "table\n") == "error no-instrument\n"
-  })
-}
-
-test "an instrument is refused unless its table and its settings make sense" with scenarios {
-  with_relay(() => {
-    for (lines, reason) in [
-      ("forbid range=lo", "unknown-value range=lo"),
-      ("ready range=low", "missing-setting filter"),
-      ("ready {at_rest} gain=1", "unknown-setting gain"),
-      ("ready range=high filter=gap shutter=open units=lux", "forbidden filter=gap shutter=open"),
-      ("forbid filter=gap shutter=open\n".repeat(9000), "too-long"),
-    ] {
-      connect_to("meter", 7001)
-      expect_goodbye("meter", "{light_meter}\n{lines}\n", "error {reason}\n")
-    }
-
-    expect send("ann", "table\n") == "error no-instrument\n"
-  })
-}
-
-test "of the instruments that dial in at once, one is taken" with scenarios {
-  with_relay(() => {
-    for i in 0..3 { connect_to("meter-{i}", 7001) }
-    replies = simulate(
-      only: [],
-      () => tasks.map_index(3, i => send("meter-{i}", "setting gain 0 {i}\nready gain={i}\n")),
-    )
-    expect replies.sorted() == ["error already-connected\n", "error already-connected\n", "ok\n"]
-    expect send("ann", "show\n") == "setup gain={try replies.find("ok\n")}\n"
-  })
-}
-
-test "an idle instrument keeps its place only while it answers pings" with scenarios {
-  with_relay(() => {
-    since = checkpoint()
-    dial_in()
-    expect exchange("meter", "", 16s) == "ping 1\n"
-    expect exchange("meter", "ok 1\n", 16s) == "ping 2\n"
-    expect exchange("meter", "", 31s) == "error no-reply\n"
-    dial_in()
-    hang_up()
-    expect not since.was_logged("bad-reply")
-  })
-}
-
-test "a dead instrument loses its place while a script asks for what can't be reached"
-    with scenarios {
-  with_relay(() => {
-    dial_in(stuck_table([slow_lamp]), "x=a y=a lamp=off")
-    expect send("ann", "set x=b y=b\n") == "ok\n"
-    for _ in 0..5 {
-      _ = send("ann", "measure\n")
-      wait(10s)
-    }
-
-    expect receive("meter") == "ping 1\nerror no-reply\n"
-    hang_up()
-    dial_in(stuck_table([slow_lamp]), "x=b y=b lamp=off")
-  })
-}
-
-// The requests get a turn, are found unreachable or are refused, and a long linger puts some off.
-test "whatever the scripts do, the instrument gets a command every 15 s" with scenarios {
-  var rng = random.new(u64(each(0..8)))
-  with_options("--linger {each("100ms", "1m")} --max-wait 1m", () => {
-    dial_in(stuck_table([slow_lamp]), "x=a y=a lamp=off")
-    _ = tasks.all(
-      () => {
-        for _ in 0..12 {
-          wanted =
-            rng.choice(["x=b y=b", "x=b y=b", "x=b", "lamp=on", "lamp=off"]) else panic("none")
-          _ = post("script-{rng.below(3)}", "reset\nset {wanted}\nmeasure\n")
-          wait(1s * rng.below(14))
-        }
-      },
-      () => answer_steadily(40),
-    )
-  })
 }
 
 // ## Measuring
@@ -523,96 +373,6 @@ test "however long another script's reply is, I get my own reading and none of t
       expect receive("ann")
         == if size <= longest_text { "{answer} {text}\n" } else { "error failed too-long\n" }
     }
-  })
-}
-
-// ## Coming back with another table
-
-const first_table = "setting range 0 high low\nsetting units 0 lux watts"
-
-// Ann asks for the low range and takes the default units, and then the instrument hangs up.
-fn meet_first_table() {
-  dial_in(first_table, "range=high units=lux")
-  expect send("ann", "set range=low\n") == "ok\n"
-  hang_up()
-}
-
-test "a setup that the new table can't take isn't measured until its script mends it"
-    with scenarios {
-  (lines, position, problem, mend) = each([
-    ("setting units 0 lux watts", "units=lux", "unknown-setting range", "reset"),
-    ("setting range 0 high low", "range=high", "unknown-setting units", "reset"),
-    (
-      "setting range 0 high\nsetting units 0 lux watts",
-      "range=high units=lux",
-      "unknown-value range=low",
-      "set range=high",
-    ),
-    (
-      "setting range 0 high low\nsetting units 0 watts",
-      "range=low units=watts",
-      "unknown-value units=lux",
-      "set units=watts",
-    ),
-    (
-      "setting range 0 high low\nsetting units 0 lux watts\nforbid range=low units=lux",
-      "range=low units=watts",
-      "forbidden range=low units=lux",
-      "set units=watts",
-    ),
-  ])
-  with_relay(() => {
-    meet_first_table()
-    dial_in(lines, position)
-    expect send("ann", "measure\nshow\n") == "error {problem}\nsetup range=low units=lux\n"
-    expect receive("meter") == ""
-    expect post("ann", "{mend}\nmeasure\n") == "ok\n"
-    expect receive("meter") == "measure 1\n"
-    expect send("meter", "reading 1 5\n") == ""
-    expect receive("ann") == "reading 5\n"
-  })
-}
-
-test "a setup is measured again once a table that allows it is back" with scenarios {
-  with_relay(() => {
-    meet_first_table()
-    dial_in("setting units 0 watts", "units=watts")
-    expect send("ann", "measure\n") == "error unknown-setting range\n"
-    hang_up()
-    dial_in(first_table, "range=high units=watts")
-    expect post("ann", "measure\n") == ""
-    expect receive("meter") == "set 1 range=low\n"
-    expect send("meter", "ok 1\n") == "set 2 units=lux\n"
-    expect send("meter", "ok 2\n") == "measure 3\n"
-  })
-}
-
-test "an added setting goes to its default, by the new table's rules" with scenarios {
-  with_relay(() => {
-    meet_first_table()
-    dial_in(
-      "{first_table}\nsetting gain 0 1 10\nforbid range=low gain=10",
-      "range=high units=lux gain=10",
-    )
-    expect post("ann", "measure\n") == ""
-    expect receive("meter") == "set 1 gain=1\n"
-    expect send("meter", "ok 1\n") == "set 2 range=low\n"
-    expect send("meter", "ok 2\n") == "measure 3\n"
-  })
-}
-
-// The network holds one copy of the long table. The second holds up the `measure` behind it.
-test "a setting that's added while a script is slow to read gets its default too" with scenarios {
-  with_relay(() => {
-    long_table = "setting nm 0 {List.filled_by(9000, i => "{i}").join(" ")}"
-    dial_in(long_table, "nm=0")
-    _ = write_bytes("ann", "table\nmeasure\ntable\nmeasure\n", 0s)
-    expect receive("meter") == "measure 1\n"
-    expect send("meter", "reading 1 5\n") == ""
-    hang_up()
-    dial_in("setting nm 0 0\nsetting gain 0 1 10", "nm=0 gain=10")
-    expect receive("ann").replace(long_table, "…") == "table 1\n…\nreading 5\ntable 1\n…\n"
-    expect receive("meter") == "set 1 gain=1\n"
   })
 }
 
