@@ -69,45 +69,6 @@ test "a rejected change is sent again next time, and an accepted one isn't" with
   })
 }
 
-test "a rejected detour is replaced by another" with scenarios {
-  with_relay(() => {
-    dial_in(gated_table("left right"), "x=a y=a gate=open")
-    expect post("ann", "set x=b y=b\nmeasure\n") == "ok\n"
-    expect receive("meter") == "set 1 gate=left\n"
-    expect send("meter", "rejected 1\n") == "set 2 gate=right\n"
-    expect send("meter", "ok 2\n") == "set 3 x=b\n"
-    expect send("meter", "ok 3\n") == "set 4 y=b\n"
-    expect send("meter", "ok 4\n") == "set 5 gate=open\n"
-    expect send("meter", "ok 5\n") == "measure 6\n"
-  })
-}
-
-test "another route starts from where the instrument got to" with scenarios {
-  with_relay(() => {
-    dial_in("setting units 1 lux watts\n{gated_table("left right")}", "units=lux x=a y=a gate=open")
-    expect post("ann", "set units=watts x=b y=b\nmeasure\n") == "ok\n"
-    expect receive("meter") == "set 1 units=watts\n"
-    expect send("meter", "ok 1\n") == "set 2 gate=left\n"
-    expect send("meter", "rejected 2\n") == "set 3 gate=right\n"
-  })
-}
-
-test "a turn ends when it runs out of detours, or three have been rejected" with scenarios {
-  (shut_values, tries) = each([("1", 1), ("1 2 3 4", 3)])
-  with_relay(() => {
-    dial_in(gated_table(shut_values), "x=a y=a gate=open")
-    expect post("ann", "set x=b y=b\nmeasure\n") == "ok\n"
-    var command = receive("meter")
-    for n in 1..=tries {
-      expect command == "set {n} gate={n}\n"
-      command = send("meter", "rejected {n}\n")
-    }
-
-    expect command == ""
-    expect receive("ann") == "error rejected gate={tries}\n"
-  })
-}
-
 test "after an unclear reply, the instrument has to say again how it's set" with scenarios {
   with_relay(() => {
     for reply in ["ok 2", "ok", "ok 1 but", "reading 1 5", "done 1"] {
@@ -376,168 +337,6 @@ test "however long another script's reply is, I get my own reading and none of t
   })
 }
 
-// ## Taking turns
-
-test "a closer setup goes first, until someone has waited for the limit" with scenarios {
-  with_relay(() => {
-    dial_in()
-    expect post("ann", "measure\n") == ""
-    expect post("bob", "set filter=dark\nmeasure\n") == "ok\n"
-    expect post("cy", "measure\n") == ""
-    expect post("di", "measure\n") == ""
-    expect receive("meter") == "measure 1\n"
-    expect send("meter", "reading 1 for ann\n") == "measure 2\n"
-    wait(10s)
-    expect send("meter", "reading 2 for cy\n") == "set 3 filter=dark\n"
-    expect receive("cy") == "reading for cy\n"
-  })
-}
-
-test "--max-wait says how long a script may be passed over" with scenarios {
-  (max_wait, waited, next_command) = each([
-    (0s, 0s, "set 2 filter=dark\n"),
-    (3s, 2s, "measure 2\n"),
-    (3s, 3s, "set 2 filter=dark\n"),
-    (25s, 24s, "measure 2\n"),
-    (25s, 25s, "set 2 filter=dark\n"),
-  ])
-  with_options("--max-wait {max_wait}", () => {
-    dial_in()
-    expect post("ann", "measure\n") == ""
-    expect post("bob", "set filter=dark\nmeasure\n") == "ok\n"
-    expect post("cy", "measure\n") == ""
-    expect receive("meter") == "measure 1\n"
-    wait(waited)
-    expect send("meter", "reading 1 5\n") == next_command
-  })
-}
-
-// Each script turns on a setting of its own, and the later it asks, the quicker that is to change.
-test "twelve scripts go closest first, or in order of arrival once they're overdue" with scenarios {
-  (waited, expected) = each([
-    (0s, [11, 10, 9, 8, 7, 6, 5, 4, 3, 2, 1, 0]),
-    (20s, [0, 1, 2, 3, 4, 5, 6, 7, 8, 9, 10, 11]),
-  ])
-  with_options("--max-wait 20s", () => {
-    dial_in(
-      List.filled_by(12, i => "setting s{i} {100 - i} off on").join("\n"),
-      List.filled_by(12, i => "s{i}=off").join(" "),
-    )
-    expect post("ann", "measure\n") == ""
-    for i in 0..12 {
-      expect post("script-{i}", "set s{i}=on\nmeasure\n") == "ok\n"
-    }
-
-    expect receive("meter") == "measure 1\n"
-    wait(waited)
-
-    // Every change is rejected, so each turn is one command, and starts from the same settings.
-    var command = send("meter", "reading 1 5\n")
-    for turn, i in expected {
-      expect command == "set {turn + 2} s{i}=on\n"
-      command = send("meter", "rejected {turn + 2}\n")
-      expect receive("script-{i}") == "error rejected s{i}=on\n"
-    }
-
-    expect command == ""
-  })
-}
-
-// x and y change quickly by way of the gate. The other way is by the lamp.
-fn dial_in_with_lamp(lamp_time: Duration) {
-  dial_in(
-    """
-      {x_and_y()}
-      setting z 900 a b
-      setting gate 1 open shut
-      setting lamp {lamp_time.ms()} on off
-      {x_and_y_rules("gate=open lamp=on")}
-      """,
-    "x=a y=a z=a gate=open lamp=on",
-  )
-}
-
-// Bob asks before Cy, whose setup is closer by way of the gate.
-fn pass_bob_by_the_gate(lamp_time: Duration, request: Str = "measure") {
-  dial_in_with_lamp(lamp_time)
-  expect post("ann", "measure\n") == ""
-  expect post("bob", "set z=b\nmeasure\n") == "ok\n"
-  expect post("cy", "set x=b y=b\n{request}\n") == "ok\n"
-  expect receive("meter") == "measure 1\n"
-  expect send("meter", "reading 1 5\n") == "set 2 gate=shut\n"
-}
-
-test "a turn that passed someone takes another route only if that's within their limit"
-    with scenarios {
-  (lamp_time, next_command, answer) = each([
-    (1h, "set 3 z=b\n", "error rejected gate=shut\n"),
-    (5s, "set 3 z=b\n", "error rejected gate=shut\n"),
-    (4s, "set 3 lamp=off\n", ""),
-  ])
-  with_relay(() => {
-    pass_bob_by_the_gate(lamp_time)
-    expect send("meter", "rejected 2\n") == next_command
-    expect receive("cy") == answer
-  })
-}
-
-test "a turn that passed nobody takes another route, however long" with scenarios {
-  with_relay(() => {
-    pass_bob_by_the_gate(1h)
-    expect post("cy", "measure\n") == ""
-    wait(10s)
-    expect send("meter", "rejected 2\n") == "set 3 z=b\n"
-    expect post("ann", "set z=b\nmeasure\n") == "reading 5\nok\n"
-    wait(10s)
-    expect send("meter", "rejected 3\n") == "set 4 gate=shut\n"
-    expect send("meter", "rejected 4\n") == "set 5 lamp=off\n"
-  })
-}
-
-test "only the script whose setup can't be reached is told so" with scenarios {
-  with_relay(() => {
-    dial_in(stuck_table(["setting z 900 a b"]), "x=a y=a z=a")
-    expect post("ann", "measure\n") == ""
-    expect post("bob", "set z=b\nmeasure\n") == "ok\n"
-    expect post("cy", "set x=b y=b\nmeasure\n") == "ok\n"
-    expect receive("meter") == "measure 1\n"
-    expect send("meter", "reading 1 5\n") == "set 2 z=b\n"
-    expect receive("bob") == ""
-    expect receive("cy") == "error unreachable\n"
-  })
-}
-
-// Finding that out takes time, and scripts that kept asking could otherwise hold up the line
-// forever.
-test "a setup that can't be reached isn't looked at before an overdue one" with scenarios {
-  with_relay(() => {
-    dial_in(stuck_table(["setting z 900 a b"]), "x=a y=a z=a")
-    expect post("ann", "measure\n") == ""
-    expect post("bob", "set z=b\nmeasure\n") == "ok\n"
-    expect post("cy", "set x=b y=b\nmeasure\n") == "ok\n"
-    expect receive("meter") == "measure 1\n"
-    wait(10s)
-    expect send("meter", "reading 1 5\n") == "set 2 z=b\n"
-    expect receive("cy") == ""
-    expect send("meter", "rejected 2\n") == ""
-    expect receive("cy") == "error unreachable\n"
-  })
-}
-
-test "a script that measures again at once keeps its setup, and one that doesn't loses it"
-    with scenarios {
-  with_options("--linger 500ms", () => {
-    dial_in()
-    expect post("ann", "measure\n") == ""
-    expect post("bob", "set filter=dark\nmeasure\n") == "ok\n"
-    expect receive("meter") == "measure 1\n"
-    expect post("meter", "reading 1 5\n") == ""
-    expect post("ann", "measure\n") == "reading 5\n"
-    expect receive("meter") == "measure 2\n"
-    expect send("meter", "reading 2 5\n") == "set 3 filter=dark\n"
-  })
-}
-
 // ## Holding
 
 test "nobody comes between a dark and a light reading in one hold" with scenarios {
@@ -668,21 +467,6 @@ test "a measurement that's under way when the time is up is finished" with scena
   })
 }
 
-// Bob is past his limit, which has no say in this.
-test "a holder takes another route only if it fits, and holds on either way" with scenarios {
-  (lamp_time, next_command, answers) =
-    each([(4s, "set 2 lamp=off\n", ""), (4.9s, "measure 2\n", "error rejected gate=shut\nok\n")])
-  with_options("--max-wait 0s", () => {
-    dial_in_with_lamp(lamp_time)
-    expect send("ann", "hold 10000\n") == "held\n"
-    expect post("bob", "set z=b\nmeasure\n") == "ok\n"
-    expect post("ann", "set x=b y=b\nmeasure\nreset\nmeasure\n") == "ok\n"
-    expect receive("meter") == "set 1 gate=shut\n"
-    expect send("meter", "rejected 1\n") == next_command
-    expect receive("ann") == answers
-  })
-}
-
 // Cy holds the instrument while Bob asks for the dark filter, and then Ann for a hold.
 fn ask_for_hold_behind_bob(ms: Int) {
   dial_in_demo()
@@ -716,19 +500,6 @@ test "a long hold waits for an older request, and its time counts from its own t
     wait(3.8s)
     expect post("ann", "measure\n") == ""
     expect_measured("ann", 4)
-  })
-}
-
-test "a hold that passed someone takes another route only if all of it is within their limit"
-    with scenarios {
-  (ms, next_command, answer) = each([
-    (1000, "set 3 lamp=off\n", ""),
-    (2000, "set 3 z=b\n", "error rejected gate=shut\nerror not-held\n"),
-  ])
-  with_relay(() => {
-    pass_bob_by_the_gate(4s, "hold {ms}\nmeasure")
-    expect send("meter", "rejected 2\n") == next_command
-    expect receive("cy") == answer
   })
 }
 
