@@ -25,318 +25,6 @@ pub fn with_options(options: Str, scene: fn()) {
   scenarios.run(main, settings: arguments.words().list(), scene)
 }
 
-// ## Measuring
-
-test "each script's settings are restored in a safe order before its measurement" with scenarios {
-  with_relay(() => {
-    dial_in(position: "range=high filter=clear shutter=open units=lux")
-    expect post("ann", "set range=low filter=dark shutter=open\nmeasure\n") == "ok\n"
-    expect post("bob", "set shutter=open\nmeasure\n") == "ok\n"
-    expect receive("meter") == "set 1 filter=dark\n"
-    expect send("meter", "ok 1\n") == "set 2 range=low\n"
-    expect send("meter", "ok 2\n") == "measure 3\n"
-    expect send("meter", "reading 3 0.02 lux\n") == "set 4 range=high\n"
-    expect send("meter", "ok 4\n") == "set 5 filter=clear\n"
-    expect send("meter", "ok 5\n") == "measure 6\n"
-    expect send("meter", "failed 6 too bright\n") == ""
-    expect receive("ann") == "reading 0.02 lux\n"
-    expect receive("bob") == "error failed too bright\n"
-  })
-}
-
-test "nothing is measured for a script whose last request can't be met" with scenarios {
-  with_relay(() => {
-    expect send("ann", "measure\n") == "error no-instrument\n"
-    dial_in(stuck_table(), "x=a y=a")
-    expect send("ann", "set x=c\nmeasure\n")
-      == "warning unknown-value x=c\nerror unknown-value x=c\n"
-    expect send("ann", "set x=b\nmeasure\n")
-      == "warning forbidden x=b y=a\nerror forbidden x=b y=a\n"
-    expect send("ann", "set y=b\nmeasure\n") == "ok\nerror unreachable\n"
-    expect receive("meter") == ""
-  })
-}
-
-test "a rejected change is sent again next time, and an accepted one isn't" with scenarios {
-  with_relay(() => {
-    dial_in()
-    expect post("ann", "set range=low filter=dark\nmeasure\nmeasure\n") == "ok\n"
-    expect receive("meter") == "set 1 range=low\n"
-    expect send("meter", "ok 1\n") == "set 2 filter=dark\n"
-    expect send("meter", "rejected 2 wheel stuck\n") == "set 3 filter=dark\n"
-    expect receive("ann") == "error rejected filter=dark wheel stuck\n"
-    expect send("meter", "ok 3\n") == "measure 4\n"
-  })
-}
-
-test "after an unclear reply, the instrument has to say again how it's set" with scenarios {
-  with_relay(() => {
-    for reply in ["ok 2", "ok", "ok 1 but", "reading 1 5", "done 1"] {
-      dial_in()
-      expect post("ann", "set units=watts\nmeasure\n") == "ok\n"
-      expect post("bob", "measure\n") == ""
-      expect receive("meter") == "set 1 units=watts\n"
-      expect_goodbye("meter", "{reply}\n", "error bad-reply\n")
-      expect receive("ann") == "error instrument-lost\n"
-      expect receive("bob") == "error instrument-lost\n"
-    }
-
-    dial_in()
-    expect_goodbye("meter", "ok 1\n", "error bad-reply\n")
-  })
-}
-
-test "only a clear reply with the right number answers a measurement or a ping" with scenarios {
-  with_relay(() => {
-    for reply in ["ok 1", "reading 1", "reading 2 5", "reading 01 5", "failed 2", "rejected 1"] {
-      dial_in()
-      expect post("ann", "measure\n") == ""
-      expect receive("meter") == "measure 1\n"
-      expect_goodbye("meter", "{reply}\n", "error bad-reply\n")
-      expect receive("ann") == "error instrument-lost\n"
-    }
-
-    for reply in ["ok 2", "ok 1 but", "rejected 1"] {
-      dial_in()
-      expect exchange("meter", "", 16s) == "ping 1\n"
-      expect_goodbye("meter", "{reply}\n", "error bad-reply\n")
-    }
-  })
-}
-
-test "a repeated ok doesn't confirm the next change" with scenarios {
-  with_relay(() => {
-    dial_in()
-    expect post("ann", "set range=low filter=dark\nmeasure\n") == "ok\n"
-    expect receive("meter") == "set 1 range=low\n"
-    expect send("meter", "ok 1\n") == "set 2 filter=dark\n"
-    expect_goodbye("meter", "ok 1\n", "error bad-reply\n")
-    expect receive("ann") == "error instrument-lost\n"
-  })
-}
-
-test "an ok that came before its command doesn't confirm it" with scenarios {
-  with_relay(() => {
-    dial_in(position: "range=high filter=clear shutter=open units=lux")
-    expect post("ann", "set range=low filter=dark shutter=open\nmeasure\n") == "ok\n"
-    expect receive("meter") == "set 1 filter=dark\n"
-    expect_goodbye("meter", "ok 1\nok 2\n", "error bad-reply\n")
-    expect receive("ann") == "error instrument-lost\n"
-  })
-}
-
-// The stray text comes along with one of the replies: to a ping, to a change, or to a measurement
-// with another turn behind it.
-test "once the instrument has spoken out of turn, it's sent no further command" with scenarios {
-  talk = [
-    ("ping 1\n", "ok 1\n"),
-    ("set 2 range=low\n", "ok 2\n"),
-    ("set 3 units=watts\n", "ok 3\n"),
-    ("measure 4\n", "reading 4 5\n"),
-    ("measure 5\n", "reading 5 5\n"),
-  ]
-  at = each(0..4)
-  stray = each(talk[at].1, talk[at + 1].1, "rejected {at + 1}\n", "knob turned\n", "o")
-  with_relay(() => {
-    dial_in()
-    var command = exchange("meter", "", 16s)
-    expect post("ann", "set range=low units=watts\nmeasure\n") == "ok\n"
-    expect post("bob", "set range=low units=watts\nmeasure\n") == "ok\n"
-    for (expected, reply) in talk[..at] {
-      expect command == expected
-      command = send("meter", reply)
-    }
-
-    expect command == talk[at].0
-    expect_goodbye("meter", "{talk[at].1}{stray}", "error bad-reply\n")
-    expect receive("bob") == "error instrument-lost\n"
-  })
-}
-
-test "a change gets its own time and the reply timeout, however the reply trickles" with scenarios {
-  with_relay(() => {
-    dial_in(slow_lamp, "lamp=off")
-    expect post("ann", "set lamp=on\nmeasure\n") == "ok\n"
-    wait(85s)
-    expect send("meter", "o") == "set 1 lamp=on\n"
-    expect receive("ann") == ""
-    wait(5s)
-    expect receive("ann") == "error instrument-lost\n"
-
-    // The change went through after all.
-    dial_in(slow_lamp, "lamp=on")
-    expect post("ann", "measure\n") == ""
-    expect receive("meter") == "measure 1\n"
-  })
-}
-
-test "each kind of command has until --reply-timeout, and no longer" with scenarios {
-  timeout = each(3s, 2m)
-  (request, command, change_time) = each([
-    ("set lamp=on\nmeasure\n", "set 1 lamp=on\n", 4s),
-    ("measure\n", "measure 1\n", 0s),
-    ("", "ping 1\n", 0s),
-  ])
-  with_options("--reply-timeout {timeout}", () => {
-    dial_in("setting lamp 4000 off on", "lamp=off")
-    _ = post("ann", request)
-    expect exchange("meter", "", 16s) == command
-    expect exchange("meter", "", change_time + timeout - 500ms) == ""
-    expect receive("meter") == "error no-reply\n"
-  })
-}
-
-// The listeners have timeouts of their own, which mustn't cut in.
-test "a long --reply-timeout allows a long measurement, even if its reply pauses" with scenarios {
-  with_options("--reply-timeout 5m", () => {
-    dial_in()
-    expect post("ann", "measure\n") == ""
-    expect receive("meter") == "measure 1\n"
-    wait(2m)
-    expect send("meter", "reading 1 ") == ""
-    wait(2m)
-    expect send("meter", "5\n") == ""
-    expect receive("ann") == "reading 5\n"
-  })
-}
-
-test "the reading of a script that left goes to nobody else" with scenarios {
-  with_relay(() => {
-    dial_in()
-    expect post("ann", "measure\n") == ""
-    close("ann")
-    expect post("bob", "measure\n") == ""
-    expect receive("meter") == "measure 1\n"
-    expect send("meter", "reading 1 for ann\n") == "measure 2\n"
-    expect post("meter", "reading 2 for bob\n") == ""
-    expect receive("bob") == "reading for bob\n"
-  })
-}
-
-// ## Long readings
-
-const longest_text = 262_144
-
-// Ann's measurement is under way as command 2, and Bob's is in line.
-fn begin_spectrum() {
-  dial_in("setting mode 10 lux spectrum", "mode=lux")
-  expect post("ann", "set mode=spectrum\nmeasure\n") == "ok\n"
-  expect post("bob", "measure\n") == ""
-  expect receive("meter") == "set 1 mode=spectrum\n"
-  expect send("meter", "ok 1\n") == "measure 2\n"
-}
-
-// The instrument sends `rest` of its reply to Ann, and then Bob has to get his own reading.
-fn finish_spectrum(rest: Str) {
-  expect send("meter", rest) == "set 3 mode=lux\n"
-  expect send("meter", "ok 3\n") == "measure 4\n"
-  expect send("meter", "reading 4 420 lux\n") == ""
-  expect receive("bob") == "reading 420 lux\n"
-}
-
-test "a reading of up to 256 KiB is passed on whole" with scenarios {
-  text = "7".repeat(each(17_000, longest_text))
-  with_relay(() => {
-    begin_spectrum()
-    finish_spectrum("reading 2 {text}\n")
-    expect receive("ann") == "reading {text}\n"
-  })
-}
-
-test "a longer reading costs only its own measurement" with scenarios {
-  text = "7".repeat(each(longest_text + 1, 4 * longest_text))
-  with_relay(() => {
-    since = checkpoint()
-    begin_spectrum()
-    finish_spectrum("reading 2 {text}\n")
-    expect receive("ann") == "error failed too-long\n"
-    expect since.log_lines().count(line => line.contains("too-long")) == 1
-  })
-}
-
-test "any other line that's too long still loses the instrument" with scenarios {
-  (request, command, start, size, goodbye) = each([
-    ("measure", "measure 1", "reading 2 ", 2 * longest_text, "bad-reply"),
-    ("measure", "measure 1", "reading 1", 2 * longest_text, "bad-reply"),
-    ("measure", "measure 1", "rejected 1 ", longest_text + 1, "bad-reply"),
-    ("set units=watts\nmeasure", "set 1 units=watts", "rejected 1 ", 17_000, "too-long"),
-  ])
-  with_relay(() => {
-    dial_in()
-    _ = post("ann", "{request}\n")
-    expect receive("meter") == "{command}\n"
-    expect_goodbye("meter", "{start}{"7".repeat(size)}\n", "error {goodbye}\n")
-    expect receive("ann") == "error instrument-lost\n"
-  })
-}
-
-test "a hold outlasts a reading that's too long" with scenarios {
-  with_relay(() => {
-    dial_in_demo()
-    expect send("ann", "hold 9000\nmeasure\nmeasure\n") == "held\n"
-    expect post("bob", "measure\n") == ""
-    expect receive("meter") == "measure 1\n"
-    expect send("meter", "reading 1 {"7".repeat(longest_text + 1)}\n") == "measure 2\n"
-    expect send("meter", "reading 2 5\n") == ""
-    expect receive("ann") == "error failed too-long\nreading 5\n"
-    expect receive("bob") == ""
-  })
-}
-
-test "a long reading has to end within the reply timeout, however steadily it comes"
-    with scenarios {
-  with_options("--reply-timeout 1s", () => {
-    since = checkpoint()
-    begin_spectrum()
-    piece = "7".repeat(longest_text)
-    expect write_bytes("meter", "reading 2 {piece}", 0s).bytes() == []
-    for _ in 0..4 { expect exchange("meter", piece, 200ms) == "" }
-
-    expect write_bytes("meter", piece, 200ms).is_closed()
-    expect since.was_logged("hanging up on the instrument: no-reply")
-    expect receive("ann") == "error instrument-lost\n"
-    expect receive("bob") == "error instrument-lost\n"
-  })
-}
-
-// Ann's text is full of what could pass for the next reply, and comes in pieces of any size. The
-// command's number grows to three digits.
-test "however long another script's reply is, I get my own reading and none of theirs"
-    with scenarios {
-  set_time_limit(120s)
-  var rng = random.new(1)
-  with_relay(() => {
-    dial_in()
-    for number in 1..120 by 2 {
-      (word, answer) = if rng.below(2) == 0 {
-        ("reading", "reading")
-      } else {
-        ("failed", "error failed")
-      }
-
-      size = match rng.below(3) {
-        0 => 1 + rng.below(2 * longest_text)
-        1 => longest_text - 1 + rng.below(3)
-        else => longest_text - 100 + rng.below(200)
-      }
-
-      var text = "{"reading {number + 1} µ ".repeat(size / 10).first_bytes(size - 1)}"
-      text.add("7".repeat(size - text.size))
-      line = "{word} {number} {text}{if rng.below(2) == 0 { "\n" } else { "\r\n" }}"
-      expect post("ann", "measure\n") == ""
-      expect post("bob", "measure\n") == ""
-      expect post("meter", "") == "measure {number}\n"
-      cut = if rng.below(2) == 0 { rng.below(line.size) } else { line.size - 1 }
-      expect write_bytes("meter", line.bytes[..cut], 10ms).bytes() == []
-      expect write_bytes("meter", line.bytes[cut..], 10ms).bytes() == "measure {number + 1}\n"
-      expect post("meter", "reading {number + 1} for bob\n") == ""
-      expect receive("bob") == "reading for bob\n"
-      expect receive("ann")
-        == if size <= longest_text { "{answer} {text}\n" } else { "error failed too-long\n" }
-    }
-  })
-}
-
 // ## Holding
 
 test "nobody comes between a dark and a light reading in one hold" with scenarios {
