@@ -147,6 +147,22 @@ test "parking that has failed gives way to a request too" with scenarios {
   })
 }
 
+test "parking that has failed goes on from where it was, after a hold that changed nothing"
+    with scenarios {
+  with_parking(() => {
+    since = begin_failed_parking()
+    expect post("ann", "set filter=dark b=on\nhold 9000\n") == "ok\n"
+    expect post("meter", "ok 2\n") == ""
+    expect post("ann", "") == "held\n"
+    expect receive("meter") == ""
+    expect parking_log(since) == []
+    expect post("ann", "release\n") == "ok\n"
+    expect post("meter", "") == "set 3 b=off\n"
+    expect exchange("meter", "ok 3\n", 2s) == ""
+    expect parking_log(since) == stuck_log("filter=clear")
+  })
+}
+
 test "a way back that's rejected for one setting doesn't keep another from its own" with scenarios {
   lines = "{shuttered_pair}\nsetting gate 1 closed open\n{x_and_y_rules("gate=closed")}"
   with_parking(() => {

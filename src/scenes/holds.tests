@@ -63,6 +63,15 @@ test "a hold takes a whole number of milliseconds, up to --max-hold" with scenar
   })
 }
 
+test "with --max-hold 0s, every hold is too long" with scenarios {
+  with_options("--max-hold 0s", () => {
+    dial_in_demo()
+    expect send("ann", "hold 1\nmeasure\nrelease\nmeasure\n")
+      == "error hold-too-long\nerror not-held\nok\n"
+    expect_measured("ann", 1)
+  })
+}
+
 test "an error doesn't end a hold, but closing the connection does" with scenarios {
   with_relay(() => {
     dial_in_demo()

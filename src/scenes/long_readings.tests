@@ -43,6 +43,24 @@ test "a longer reading costs only its own measurement" with scenarios {
   })
 }
 
+test "blanks around a text are dropped, and only count once the line is past 257 KiB"
+    with scenarios {
+  sevens = "7".repeat(longest_text)
+  with_relay(() => {
+    dial_in()
+    for (reply, number, answer) in [
+      ("reading 1 {" ".repeat(100)}{sevens}{" ".repeat(100)}", 1, "reading {sevens}"),
+      ("reading 2 {" ".repeat(2000)}{sevens}{" ".repeat(2000)}", 2, "error failed too-long"),
+      ("failed 3", 3, "error failed"),
+    ] {
+      expect post("ann", "measure\n") == ""
+      expect receive("meter") == "measure {number}\n"
+      expect send("meter", "{reply}\n") == ""
+      expect receive("ann") == "{answer}\n"
+    }
+  })
+}
+
 test "any other line that's too long still loses the instrument" with scenarios {
   (request, command, start, size, goodbye) = each([
     ("measure", "measure 1", "reading 2 ", 2 * longest_text, "bad-reply"),

@@ -1,8 +1,8 @@
 // What a measurement sends to the instrument, and who gets its answer.
 import server/scenarios { close }
-import ../fixtures { stuck_table }
+import ../fixtures { channel_settings, channels_at, stuck_table }
 import ../main { with_relay }
-import ../peers { dial_in, post, receive, send }
+import ../peers { dial_in, expect_measured, post, receive, send }
 
 test "each script's settings are restored in a safe order before its measurement" with scenarios {
   with_relay(() => {
@@ -31,6 +31,23 @@ test "nothing is measured for a script whose last request can't be met" with sce
       == "warning forbidden x=b y=a\nerror forbidden x=b y=a\n"
     expect send("ann", "set y=b\nmeasure\n") == "ok\nerror unreachable\n"
     expect receive("meter") == ""
+  })
+}
+
+// The rule that ties the channels to x and y is never in the way, but makes the search give up.
+test "a route that's too hard to find refuses a measurement or a hold, and nothing is sent"
+    with scenarios {
+  set_time_limit(120s)
+  all_on = channels_at(20, "on")
+  lines = "{stuck_table([channel_settings(20, 10)], ms: 10)}\nforbid x=a y=b {all_on}"
+  with_relay(() => {
+    dial_in(lines, "x=a y=a {channels_at(20, "off")}")
+    expect send("ann", "set x=b y=b {all_on}\n") == "ok\n"
+    expect send("ann", "measure\n") == "error too-hard\n"
+    expect send("ann", "hold 1000\n") == "error too-hard\n"
+    expect send("ann", "measure\n") == "error not-held\n"
+    expect send("ann", "release\nreset\nmeasure\n") == "ok\nok\n"
+    expect_measured("ann", 1)
   })
 }
 

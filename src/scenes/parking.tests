@@ -100,6 +100,18 @@ test "a script's change restarts the count even if it's rejected, and so does a 
   })
 }
 
+test "a reading that's too long restarts the count too" with scenarios {
+  with_parking(() => {
+    since = checkpoint()
+    dial_in(shutter_only, "shutter=open")
+    wait(300ms - time_since(since))
+    expect post("ann", "set shutter=open\nmeasure\n") == "ok\n"
+    expect post("meter", "") == "measure 1\n"
+    expect_command_at(reply_last("reading 1 {"7".repeat(300_000)}"), 500ms, "set 2 shutter=closed")
+    expect receive("ann") == "error failed too-long\n"
+  })
+}
+
 test "a ping, a request with no route and a hold that changes nothing don't restart the count"
     with scenarios {
   with_options("--park-after 20s", () => {

@@ -4,8 +4,8 @@ import server/scenarios { checkpoint, close, send_sigterm, wait, write_bytes }
 import ../fixtures { shutter_only, slow_lamp, slow_pair }
 import ../main { with_options, with_parking, with_relay }
 import ../peers {
-  begin_failed_parking, dial_in, exchange, expect_command_at, parking_log, post, receive, send,
-  time_since,
+  begin_failed_parking, dial_in, exchange, expect_command_at, expect_measured, parking_log, post,
+  receive, send, time_since,
 }
 
 test "at a shutdown, the turn in progress finishes and the rest are told" with scenarios {
@@ -100,6 +100,22 @@ test "a shutdown doesn't wait for an idle script or instrument" with scenarios {
     send_sigterm()
     expect since.exit_codes() == [0]
     expect time_since(since) < 1s
+  })
+}
+
+test "a shutdown doesn't wait for a pause, or begin the turn that was put off" with scenarios {
+  with_options("--linger 10s", () => {
+    dial_in("setting filter 8000 clear dark", "filter=clear")
+    expect post("ann", "measure\n") == ""
+    expect_measured("ann", 1)
+    expect post("bob", "set filter=dark\nmeasure\n") == "ok\n"
+    wait(200ms)
+    since = checkpoint()
+    send_sigterm()
+    expect post("bob", "") == "error instrument-lost\n"
+    expect time_since(since) < 1s
+    expect since.exit_codes() == [0]
+    expect receive("meter") == ""
   })
 }
 
