@@ -26,11 +26,6 @@ fn play_instrument(edit instrument: Peer) {
   }
 }
 
-fn expect_reply(edit script: Peer, expected: Str) {
-  reply = script.receive()
-  if reply != expected { panic("expected {expected}, and got {reply}") }
-}
-
 // Half of the scripts never release, and close their sending side while they're still in line.
 fn play_script(index: Int) {
   var script = relay.connect_script()
@@ -40,24 +35,18 @@ fn play_script(index: Int) {
   script.connection.flush()
   if index % 2 == 1 { Net.shutdown(script.socket) }
 
-  for expected in ["ok", "error hold-too-long", "held"] { expect_reply(edit script, expected) }
+  for expected in ["ok", "error hold-too-long", "held"] { script.expect_line(expected) }
 
   reply = script.receive()
   first = reply.words().get(1)?.to_int() else panic("not a reading: {reply}")
   if reply != "reading {first} owner={index}" { panic("a wrong answer: {reply}") }
-  for i in 1..series_size {
-    expect_reply(edit script, "reading {first + i} owner={index}")
-  }
+  for i in 1..series_size { script.expect_line("reading {first + i} owner={index}") }
 }
 
 fn main() {
   values = List.filled_by(script_count, value => "{value}").join(" ")
-  relay.with_relay(0s, () => {
-    var instrument = relay.connect_instrument()
-    if instrument.exchange("setting owner 1 {values}\nready owner=0") != "ok" {
-      panic("the table wasn't taken")
-    }
-
+  relay.with_options("--max-wait 0s", () => {
+    var instrument = relay.dial_in("setting owner 1 {values}", "owner=0")
     _ = tasks.all(
       () => {
         play_instrument(edit instrument)

@@ -2,7 +2,6 @@
 import exec
 import net
 import tasks
-import server/listener
 import ./relay { Peer }
 
 const source: Str = embed "../demo/meter.py"
@@ -15,18 +14,14 @@ fn start_meter() -> exec.Child {
 }
 
 fn take_over_from_another_instrument() {
-  var first = relay.connect_instrument()
-  if first.exchange("setting gain 1 low\nready gain=low") != "ok" {
-    panic("the table wasn't taken")
-  }
-
+  first = relay.dial_in("setting gain 1 low", "gain=low")
   meter = start_meter()
   _ = tasks.sleep(1s)
   Net.close(first.socket)
   _ = tasks.sleep(3s)
   var script = relay.connect_script()
-  reply = script.exchange("measure")
-  if reply != "reading 0 lux" { panic("the meter didn't take over: {reply}") }
+  script.send("measure")
+  script.expect_line("reading 0 lux")
   _ = take meter
 }
 
@@ -34,8 +29,7 @@ fn take_over_from_another_instrument() {
 // s.
 fn await_table(address: net.Conn) -> Peer? {
   :ok(socket) = tasks.limit_waits(5s, () => Net.accept(address)) else return none
-  connection = listener.wrap_outgoing(socket.id(), 120s)
-  var meter = Peer { socket, connection }
+  var meter = Peer(socket)
   while not meter.receive().starts_with("ready ") {}
 
   meter
@@ -79,5 +73,5 @@ fn answer_with(goodbye: Str, exit_code: Int?) {
 fn main() {
   for (goodbye, exit_code) in goodbyes { answer_with(goodbye, exit_code) }
 
-  relay.with_relay(10s, take_over_from_another_instrument)
+  relay.with_relay(take_over_from_another_instrument)
 }

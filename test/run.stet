@@ -61,7 +61,8 @@ fn play_script(index: Int) {
   var script = relay.connect_script()
   for round in 0..2 {
     wanted = words_of(List.filled(setting_count, (index + round) % value_count))
-    if script.exchange("set {wanted}") != "ok" { panic("the setup wasn't taken") }
+    script.send("set {wanted}")
+    script.expect_line("ok")
     script.send("measure")
 
     // Half of the scripts close their sending side while they're still in line.
@@ -70,8 +71,7 @@ fn play_script(index: Int) {
       Net.shutdown(script.socket)
     }
 
-    reply = script.receive()
-    if reply != "reading {wanted}" { panic("a wrong answer: {reply}") }
+    script.expect_line("reading {wanted}")
   }
 
   if index % 2 == 1 { script.send("table") }
@@ -79,15 +79,12 @@ fn play_script(index: Int) {
   for _ in 0..(line_count else panic("no table")) { _ = script.receive() }
 }
 
-fn share_largest_table(options: [Text], is_parked: Bool) {
+fn share_largest_table(options: Str, is_parked: Bool) {
   values = List.filled_by(value_count, value => "{value}").join(" ")
   var lines = List.filled_by(setting_count, i => "setting s{i} {i % 7} {values}\n").join("")
   rules = make_rules(edit lines)
   relay.with_options(options, () => {
-    var instrument = relay.connect_instrument()
-    if instrument.exchange("{lines}ready {words_of(List.filled(setting_count, 0))}") != "ok" {
-      panic("the table wasn't taken")
-    }
+    var instrument = relay.dial_in(lines, words_of(List.filled(setting_count, 0)))
 
     // The scripts read the table last, so the instrument's socket stays open until they're done.
     _ = tasks.all(
@@ -101,6 +98,6 @@ fn share_largest_table(options: [Text], is_parked: Bool) {
 }
 
 fn main() {
-  share_largest_table(["--max-wait", "2m"], is_parked: false)
-  share_largest_table(["--max-wait", "2m", "--park-after", "1ms"], is_parked: true)
+  share_largest_table("--max-wait 2m", is_parked: false)
+  share_largest_table("--max-wait 2m --park-after 1ms", is_parked: true)
 }

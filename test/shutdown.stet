@@ -10,7 +10,7 @@ fn finish_turn(edit instrument: Peer, request: Str, change_time: Duration) -> Mo
   if tasks.limit_waits(change_time, () => Net.wait_for_close(instrument.socket)) is not :closed {
     instrument.send("ok 1")
     if request == "measure" {
-      if instrument.receive() != "measure 2" { panic("the turn didn't go on") }
+      instrument.expect_line("measure 2")
       instrument.send("reading 2 0 lux")
     }
 
@@ -22,14 +22,11 @@ fn finish_turn(edit instrument: Peer, request: Str, change_time: Duration) -> Mo
 
 // Returns how long after the signal the relay hung up.
 fn stop_during_change(request: Str, signal: unix.SignalKind, change_time: Duration) -> Duration {
-  server = relay.start([])
-  var instrument = relay.connect_instrument()
-  table = "setting filter {change_time.ms()} clear dark\nready filter=clear"
-  if instrument.exchange(table) != "ok" { panic("the table wasn't taken") }
-
+  server = relay.start("")
+  var instrument = relay.dial_in("setting filter {change_time.ms()} clear dark", "filter=clear")
   var script = relay.connect_script()
   script.send("set filter=dark\n{request}")
-  if instrument.receive() != "set 1 filter=dark" { panic("the script had no turn") }
+  instrument.expect_line("set 1 filter=dark")
   net.reset(script.socket)
   _ = tasks.sleep(100ms)
 
