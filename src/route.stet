@@ -1,6 +1,6 @@
 // Works out a safe sequence of changes from one setup to another.
 import ./catalog { Catalog }
-import ./search { Dial, NoRoute, Puzzle, Stop }
+import ./search { Dial, NoRoute, Puzzle, Term }
 import ./setup { Choice, Setup }
 
 // `time` is what the table says that the steps take.
@@ -64,12 +64,12 @@ fn plan_group(
   avoid: [Choice],
 ) -> List<Choice> fails NoRoute {
   // Values are numbered as they're met, so a setting's map also leads from a number to its value.
-  var numbers = names.map(_ => Numbers()), forbidden = List<List<Stop>>()
+  var numbers = names.map(_ => Numbers()), forbidden = List<List<Term>>()
   for combination in rules.forbidden {
     if not names.has(combination.key_at(0)) { continue }
     forbidden.push(combination.map((setting, value) => {
       dial = names.find(setting) else panic("a rule stays within one group")
-      Stop { dial, value: number_of(edit numbers[dial], value) }
+      Term { dial, value: number_of(edit numbers[dial], value) }
     }))
   }
 
@@ -77,21 +77,21 @@ fn plan_group(
   for i, name in names {
     setting = rules.settings[name]
     values = setting.values.filter(value => not avoid.has(Choice { setting: name, value }))
-    stops = useful_stops(values, to[name], numbers[i])
+    destinations = useful_destinations(values, to[name], numbers[i])
     dials.push(Dial {
       change_time: setting.change_time,
       start: number_of(edit numbers[i], from[name]),
       goals: to[name].map(value => number_of(edit numbers[i], value)),
-      stops: stops.map(value => number_of(edit numbers[i], value)),
+      destinations: destinations.map(value => number_of(edit numbers[i], value)),
     })
   }
 
-  Puzzle { dials, forbidden }.solve()
-    .map(turn => Choice { setting: names[turn.dial], value: numbers[turn.dial].key_at(turn.value) })
+  Puzzle { dials, forbidden }.best_route_found()
+    .map(move => Choice { setting: names[move.dial], value: numbers[move.dial].key_at(move.value) })
 }
 
 // A value that no rule names is as good a place to wait as any other, so one of those is enough.
-fn useful_stops(values: [Text], goals: [Text], named_by_rules: Numbers) -> List<Text> {
+fn useful_destinations(values: [Text], goals: [Text], named_by_rules: Numbers) -> List<Text> {
   ends = values.filter(value => goals.has(value))
   if ends.first_where(value => not named_by_rules.has(value)) is some(end) { return [end] }
   harmless = values.first_where(value => not named_by_rules.has(value)) else return copy values
