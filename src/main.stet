@@ -27,7 +27,7 @@ claim never uses meter.Meter.new except [instrument.read_table]
 
 // Only a script's own connection puts its requests in line, reads their answers or takes them out.
 claim never uses bench.Bench.submit except [script.handle_connection]
-claim never uses bench.Bench.answer_for except [script.measure, script.hold]
+claim never uses bench.Bench.answer_for except [script.Script.measure, script.Script.hold]
 claim never uses bench.Bench.forget except [script.handle_connection]
 
 // An answer comes from the turns, or says that the instrument was lost or the hold has ended.

@@ -19,6 +19,17 @@ pub const options: listener.Options = listener.Options {
   limits: tasks.Limits { cpu: :per_slice(10s), memory: 8 << 20 },
 }
 
+// What's remembered of one script, for as long as it's connected.
+type Script {
+  wanted: Setup = Setup(),
+  series: Series = :released,
+  last_ticket: Ticket? = none,  // This is how the turns know that the same script has asked again.
+}
+
+// What came of the script's last `hold`, unless it has sent `release` since. A hold that was
+// granted may have ended, which only the Bench knows.
+type Series = released | refused | granted(Place)
+
 type Command = set(Setup) | reset | show | show_table | measure | hold(HoldLength) | release
 
 fn parse_command(line: [u8]) -> Command? {
@@ -39,6 +50,8 @@ fn parse_command(line: [u8]) -> Command? {
 fn parse_length(text: Str) -> HoldLength? {
   HoldLength.of(Duration.from_ms(try text.parse_size_clamped()))
 }
+
+// ## The connection
 
 // The value in the latest `set` that named this setting, unless a `reset` has come since.
 spec fn last_asked(commands: [CallOf<parse_command>], setting: Text) -> Text? {
@@ -136,23 +149,23 @@ pub fn handle_connection(edit connection: Connection, max_hold: Duration) {
   claim before Connection.read_line { Connection.send.calls.size == parse_command.calls.size }
   claim before Connection.send(_, bytes) {
     if last parse_command returned some(:measure) {
-      last measure returned text and bytes == "{text}\n"
+      last Script.measure returned text and bytes == "{text}\n"
     }
   }
 
   claim before Connection.send(_, bytes) {
     if last parse_command returned some(:hold(_)) {
-      last hold returned text and bytes == "{text}\n"
+      last Script.hold returned text and bytes == "{text}\n"
     }
   }
 
-  var wanted = Setup(), series = Series.released, last_ticket: Ticket? = none
+  var script = Script {}
   loop {
-    invariant is_as_asked(wanted)
-    invariant has_only_own_values(wanted)
-    invariant has_stayed_put(wanted)
-    invariant (series is not :released) == is_in_series(parse_command.calls)
-    invariant if series is :granted(held) { is_own_hold(held.ticket) }
+    invariant is_as_asked(script.wanted)
+    invariant has_only_own_values(script.wanted)
+    invariant has_stayed_put(script.wanted)
+    invariant (script.series is not :released) == is_in_series(parse_command.calls)
+    invariant if script.series is :granted(held) { is_own_hold(held.ticket) }
     invariant Connection.send.calls.size == parse_command.calls.size
 
     connection.mark_idle()
@@ -162,17 +175,13 @@ pub fn handle_connection(edit connection: Connection, max_hold: Duration) {
     // A line that can't be followed closes the connection. It may have been meant to change a
     // setting, and a measurement that was sent behind it would then be taken under the wrong one.
     command = parse_command(line) else return connection.send("error bad-command\n")
-    reply = carry_out(
-      edit connection,
-      command,
-      max_hold,
-      edit wanted,
-      edit series,
-      edit last_ticket,
-    ) else return connection.send("error too-many-settings\n")
+    reply = script.respond(edit connection, command, max_hold)
+      else return connection.send("error too-many-settings\n")
     connection.send("{reply}\n")
   }
 }
+
+// ## One command
 
 // The value that a command leaves a setting with, before any default is filled in.
 spec fn value_after(command: Command, wanted: Setup, setting: Text) -> Text? {
@@ -184,89 +193,73 @@ spec fn value_after(command: Command, wanted: Setup, setting: Text) -> Text? {
 }
 
 // Returns the reply, or none if the script has named too many settings.
-fn carry_out(
+fn Script.respond(
+  edit self,
   edit connection: Connection,
   command: Command,
   max_hold: Duration,
-  edit wanted: Setup,
-  edit series: Series,
-  edit last_ticket: Ticket?,
 ) -> Text? {
   claim if succeeds {
     every setting: Text {
-      if value_after(command, old wanted, setting) is some(value) {
-        wanted.get(setting) == value
-      } else if wanted.get(setting) is some(value) {
+      if value_after(command, old @wanted, setting) is some(value) {
+        @wanted.get(setting) == value
+      } else if @wanted.get(setting) is some(value) {
         is_a_default(setting, value)
       }
     }
   }
 
   // A command that meets a table settles each of its settings, so no later table's default can.
-  claim if succeeds { has_every_setting_met(wanted) }
+  claim if succeeds { has_every_setting_met(@wanted) }
 
   claim if succeeds {
-    every Bench.submit(wanted: requested) returned _ { identical(requested, wanted) }
+    every Bench.submit(wanted: requested) returned _ { identical(requested, @wanted) }
   }
 
   claim if succeeds {
     match command {
-      :hold(_) => series is not :released
-      :release => series is :released
-      else => (series is :released) == (old series is :released)
+      :hold(_) => @series is not :released
+      :release => @series is :released
+      else => (@series is :released) == (old @series is :released)
     }
   }
 
   match command {
     :set(changes) => {
-      setup.update(edit wanted, changes)
-      if wanted.size > max_remembered { return none }
-      acknowledge(edit wanted)
+      setup.update(edit @wanted, changes)
+      if @wanted.size > max_remembered { return none }
     }
-    :reset => {
-      wanted = Setup()
-      acknowledge(edit wanted)
-    }
-    :measure => {
-      connection.flush()  // The table may change during this wait, so the defaults come after it.
-      _ = meet_table(edit wanted)
-      measure(edit connection, wanted, series, edit last_ticket)
-    }
-    :hold(length) => {
-      connection.flush()
-      _ = meet_table(edit wanted)
-      hold(edit connection, wanted, length, max_hold, edit series, edit last_ticket)
-    }
-    :release => {
-      _ = meet_table(edit wanted)
-      series = :released
-      "ok"
-    }
-    :show => {
-      _ = meet_table(edit wanted)
-      setup.format("setup", wanted)
-    }
-    :show_table => describe_table(edit wanted)
+    :reset => @wanted = Setup()
+    :release => @series = :released
+    :measure | :hold(_) => connection.flush()  // The table may change during this wait.
+    :show | :show_table => {}
+  }
+
+  // Every command meets the table. Its defaults are copied into the script's setup, so that they
+  // stay put even if the instrument comes back with different ones.
+  current = current_catalog()
+  if current is some(met) { met.fill_defaults(edit @wanted) }
+
+  match command {
+    :set(_) | :reset => acknowledge(current, @wanted)
+    :release => "ok"
+    :measure => @measure(edit connection)
+    :hold(length) => @hold(edit connection, length, max_hold)
+    :show => setup.format("setup", @wanted)
+    :show_table => describe_table(current)
   }
 }
 
+// Returns none if there's no instrument.
 fn current_catalog() -> Frozen<Catalog>? { shared_state.read(Shared, state => state.catalog) }
 
-// Returns the table, if there's an instrument. Its defaults are copied into the script's setup, so
-// that they stay put even if the instrument comes back with different ones.
-fn meet_table(edit wanted: Setup) -> Frozen<Catalog>? {
-  current = try current_catalog()
-  current.fill_defaults(edit wanted)
-  current
+fn acknowledge(current: Frozen<Catalog>?, wanted: Setup) -> Text {
+  rules = current else return "warning no-instrument"
+  if rules.problem(wanted) is some(problem) { "warning {problem.describe()}" } else { "ok" }
 }
 
-fn acknowledge(edit wanted: Setup) -> Text {
-  current = meet_table(edit wanted) else return "warning no-instrument"
-  if current.problem(wanted) is some(problem) { "warning {problem.describe()}" } else { "ok" }
-}
-
-fn describe_table(edit wanted: Setup) -> Text {
-  lines = (meet_table(edit wanted) else return "error no-instrument").lines()
+fn describe_table(current: Frozen<Catalog>?) -> Text {
+  lines = (current else return "error no-instrument").lines()
   var text = "table {lines.size}"
   for line in lines { text.add("\n{line}") }
 
@@ -286,16 +279,7 @@ fn leave(ticket: Ticket) {
   })
 }
 
-// What came of the script's last `hold`, unless it has sent `release` since. A hold that was
-// granted may have ended, which only the Bench knows.
-type Series = released | refused | granted(Place)
-
-fn measure(
-  edit connection: Connection,
-  wanted: Setup,
-  series: Series,
-  edit last_ticket: Ticket?,
-) -> Text {
+fn Script.measure(edit self, edit connection: Connection) -> Text {
   // A script looks at no ticket but its own, and clears it once it's answered.
   claim before Bench.answer_for(_, ticket) { is_own(ticket) }
   claim if succeeds {
@@ -309,44 +293,38 @@ fn measure(
 
   claim if succeeds {
     (last describe returned text and text == result)
-      or ((series is :refused or Bench.submit failed _) and result.starts_with("error "))
+      or ((old @series is :refused or Bench.submit failed _) and result.starts_with("error "))
   }
 
-  purpose: Purpose = match series {
+  purpose: Purpose = match @series {
     :released => :measure
     :refused => return describe_refusal(:not_held)
     :granted(held) => :measure_in(held.ticket)
   }
 
-  place = join_line(wanted, purpose, edit last_ticket) catch refusal {
-    return describe_refusal(refusal)
-  }
+  place = @join_line(purpose) catch refusal { return describe_refusal(refusal) }
 
   describe(await_answer(edit connection, place))
 }
 
-fn hold(
+fn Script.hold(
+  edit self,
   edit connection: Connection,
-  wanted: Setup,
   length: HoldLength,
   max_hold: Duration,
-  edit series: Series,
-  edit last_ticket: Ticket?,
 ) -> Text {
   claim before Bench.answer_for(_, ticket) { is_own(ticket) }
 
   // It's only told `held` if that's the answer that was found there.
   claim if succeeds and result == "held" { last Bench.answer_for returned some(:served(:ready)) }
 
-  if series is :granted(held) and is_holding(held) { return "error already-held" }
-  series = :refused
+  if @series is :granted(held) and is_holding(held) { return "error already-held" }
+  @series = :refused
   if length > max_hold { return "error hold-too-long" }
-  place = join_line(wanted, :hold(length), edit last_ticket) catch refusal {
-    return describe_refusal(refusal)
-  }
+  place = @join_line(:hold(length)) catch refusal { return describe_refusal(refusal) }
 
   answer = await_answer(edit connection, place)
-  if answer is :served(:ready) { series = :granted(place) }
+  if answer is :served(:ready) { @series = :granted(place) }
   describe(answer)
 }
 
@@ -356,16 +334,16 @@ fn is_holding(place: Place) -> Bool {
 
 spec fn is_own(ticket: Ticket) -> Bool { last Bench.submit returned own and own == ticket }
 
-fn join_line(wanted: Setup, purpose: Purpose, edit last_ticket: Ticket?) -> Place {
+fn Script.join_line(edit self, purpose: Purpose) -> Place {
   claim before Bench.submit(wanted: requested, now: asked_at) {
-    identical(requested, wanted) and last Clock.monotonic returned time and time == asked_at
+    identical(requested, old @wanted) and last Clock.monotonic returned time and time == asked_at
   }
 
   ticket = shared_state.change(
     Shared,
-    (state, tx) => state.submit(edit tx, wanted, purpose, last_ticket, Clock.monotonic()),
+    (state, tx) => state.submit(edit tx, @wanted, purpose, @last_ticket, Clock.monotonic()),
   )
-  last_ticket = ticket
+  @last_ticket = ticket
   Place { ticket }
 }
 
