@@ -4,9 +4,10 @@ import ./setup { Choice, Setup, is_plain, is_word, max_settings }
 
 type ChangeMs = Int where 0 <= it <= 24 * 3_600_000
 
-// The first value is the default.
 pub data Setting { change_time: Duration, values: List<Text> }
   where change_time >= 0s and values.size > 0
+
+pub fn Setting.default_value(self) -> Str { @values[0] }
 
 pub type Catalog {
   pub readonly settings: Map<Text, Setting> = Map(),
@@ -88,7 +89,7 @@ pub fn Catalog.fill_defaults(self, edit wanted: Setup) {
   }
 
   for name, setting in @settings {
-    if not wanted.has(name) { wanted[name] = setting.values[0] }
+    if not wanted.has(name) { wanted[name] = setting.default_value() }
   }
 }
 

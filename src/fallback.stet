@@ -2,24 +2,7 @@
 import ./catalog { Catalog }
 import ./route { Goals }
 import ./setup { Choice, Setup }
-
-// What the instrument has made of one parking's changes.
-pub type Trail {
-  pub readonly rejected: List<Choice> = [],
-  undo: List<Choice> = [],  // From last to first, these retrace the accepted changes.
-}
-
-pub fn Trail.new() -> Trail { Trail {} }
-
-pub fn Trail.note_rejected(edit self, step: Choice) { @rejected.push(step) }
-
-pub fn Trail.note_accepted(edit self, step: Choice, previous_value: Str) {
-  if @undo.last() == step {
-    _ = @undo.pop()
-  } else {
-    @undo.push(Choice { setting: step.setting, value: previous_value })
-  }
-}
+import ./trail { Trail }
 
 // Returns the next changes to make. The list is empty if there's nothing more to be done. Detours
 // are undone first, since a setting that's put at its default could block their way back.
@@ -55,7 +38,7 @@ fn home_values(rules: Catalog, position: Setup, trail: Trail) -> Goals {
   var homes = Goals()
   for name, setting in rules.settings {
     found = trail.undo.first_where(step => step.setting == name)?.value else position[name]
-    homes[name] = [setting.values[0], found]
+    homes[name] = [setting.default_value(), found]
   }
 
   homes
@@ -92,7 +75,7 @@ fn retrace(rules: Catalog, position: Setup, goals: Goals, trail: Trail) -> List<
 
 fn step_to_a_default(rules: Catalog, position: Setup, trail: Trail) -> Choice? {
   for name, setting in rules.settings {
-    step = Choice { setting: name, value: setting.values[0] }
+    step = Choice { setting: name, value: setting.default_value() }
     if can_take(rules, position, step, trail) { return step }
   }
 

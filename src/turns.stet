@@ -6,13 +6,14 @@ import shared_state
 import tasks
 import server/listener { Connection, EndReason }
 import ./bench { Answer, Bench, Hold, Request, Shared, Ticket, work_changed }
-import ./fallback { Trail }
+import ./fallback
 import ./link { Broken, Link, check_silence }
 import ./meter { Meter, Outcome }
 import ./route { Route }
 import ./schedule { LastTurn, Plan, Unroutable }
 import ./search { NoRoute }
 import ./setup { Choice, Setup }
+import ./trail { Trail }
 
 const max_routes_per_turn = 3
 
