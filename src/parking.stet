@@ -3,35 +3,64 @@ part of turns
 
 // The parking that follows one use of the instrument. The next use starts another.
 data Parking {
-  since: MonotonicTime,
-  delay: Duration?,  // It's none once this is over, and without --park-after.
+  delay: Duration?,      // This is --park-after. With none, parking never comes due.
+  since: MonotonicTime,  // When that use was.
+  stage: Stage = :to_defaults,
   trail: Trail = Trail(),
   last_rejection: LogLine? = none,
-  failure: LogLine? = none,  // Why it has given up on reaching all of the defaults.
 }
 
-fn Parking.is_pending(self) -> Bool { @delay is not none }
+// Parking falls back once it has given up on reaching all of the defaults. It never returns to an
+// earlier stage.
+type Stage = to_defaults | falling_back(why: LogLine) | over
+
+// What came of one route. Only `still_due` leaves parking to go on: it gave way, or has more to do.
+type Progress = still_due | not_needed | parked | failed(why: LogLine)
+
+fn Parking.is_pending(self) -> Bool { @delay is not none and @stage is not :over }
 
 // How long it is until parking is due.
 fn Parking.time_left(self, now: MonotonicTime) -> Duration {
+  if @stage is :over { return forever }
   (@delay else return forever) - (now - @since)
 }
 
 fn Parking.note_rejected(edit self, step: Choice, reason: Str, defaults: Setup) {
+  rejection: LogLine = "it rejected {step.setting}={step.value}: {reason}"
   @trail.note_rejected(step)
-  @last_rejection = "it rejected {step.setting}={step.value}: {reason}"
-  if @failure is none and not may_go_around(step, defaults, @trail.rejected) {
-    @failure = @last_rejection
+  if @stage is :to_defaults and not may_go_around(step, defaults, @trail.rejected) {
+    @stage = :falling_back(rejection)
   }
+
+  @last_rejection = rejection
 }
 
-fn Parking.end(edit self, outcome: LogLine) {
-  @delay = none
-  Log.line(outcome)
+// If a rejection closed the way, that's the reason to give.
+fn Parking.note_no_route(edit self, why: NoRoute) {
+  @stage = :falling_back(@last_rejection else match why {
+    :unreachable => "its defaults are unreachable"
+    :too_hard => "a route to its defaults is too hard to find"
+  })
 }
 
-// Tries one route. If that gives way, or leaves more to be done, the parking is still due.
-fn park(edit meter: Meter, edit link: Link, edit connection: Connection, edit parking: Parking) {
+fn Parking.note_progress(edit self, progress: Progress) {
+  match progress {
+    :still_due => return
+    :not_needed => {}
+    :parked => Log.line("parked the instrument at its defaults")
+    :failed(why) => Log.line("couldn't park the instrument: {why}")
+  }
+
+  @stage = :over
+}
+
+// Tries one route.
+fn park(
+  edit meter: Meter,
+  edit link: Link,
+  edit connection: Connection,
+  edit parking: Parking,
+) -> Progress {
   // Each change comes after a look of its own, later than the search, that found the bench idle.
   claim before Link.change {
     last Bench.is_idle returned true
@@ -45,7 +74,7 @@ fn park(edit meter: Meter, edit link: Link, edit connection: Connection, edit pa
 
   // It neither restarts the count nor alters its length.
   claim meter.used_at == old meter.used_at
-  claim parking.delay is none or parking.delay == old parking.delay
+  claim parking.delay == old parking.delay
 
   // No change follows one that was rejected, or had no clear reply.
   claim before Link.change { Link.change never returned :rejected(_) }
@@ -54,51 +83,47 @@ fn park(edit meter: Meter, edit link: Link, edit connection: Connection, edit pa
   check_silence(edit connection)
   var defaults = Setup()
   meter.catalog.fill_defaults(edit defaults)
-  if meter.position == defaults {
-    parking.delay = none
-    return
-  }
+  if meter.position == defaults { return :not_needed }
 
-  steps = next_steps(meter, defaults, edit parking) else return
+  steps = plan_parking(meter, defaults, edit parking) else return :still_due
   for step in steps {
-    if not is_idle() { return }
+    if not is_idle() { return :still_due }
     previous_value = meter.position[step.setting]
     if meter.change(edit link, edit connection, step) is :rejected(reason) {
       parking.note_rejected(step, reason, defaults)
-      if parking.failure is none { return }
+      if parking.stage is :to_defaults { return :still_due }  // There may be another way around.
       break
     }
 
     parking.trail.note_accepted(step, previous_value)
   }
 
-  if meter.position == defaults { return parking.end("parked the instrument at its defaults") }
-  why = parking.failure else panic("the route doesn't end at the defaults")
+  if meter.position == defaults { return :parked }
+  :falling_back(why) = parking.stage else panic("the route doesn't end at the defaults")
   if steps.is_empty() or fallback.is_finished(meter.catalog, meter.position, parking.trail) {
-    parking.end("couldn't park the instrument: {why}")
+    :failed(why)
+  } else {
+    :still_due
   }
 }
 
 // Returns a route to the defaults, or once those are given up, what can still be done. Returns none
 // if it gave way.
-fn next_steps(meter: Meter, defaults: Setup, edit parking: Parking) -> List<Choice>? {
-  if parking.failure is none and meter.catalog.conflict(defaults) is not none {
-    parking.failure = "its defaults are forbidden"
+fn plan_parking(meter: Meter, defaults: Setup, edit parking: Parking) -> List<Choice>? {
+  if parking.stage is :to_defaults and meter.catalog.conflict(defaults) is not none {
+    parking.stage = :falling_back("its defaults are forbidden")
   }
 
-  if parking.failure is not none { return fall_back(meter, parking.trail) }
-  avoid = parking.trail.rejected
-  find_way(() => route.plan(meter.catalog, meter.position, defaults, avoid).steps) catch why {
-    parking.failure = parking.last_rejection else match why {
-      :unreachable => "its defaults are unreachable"
-      :too_hard => "a route to its defaults is too hard to find"
+  if parking.stage is :to_defaults {
+    avoid = parking.trail.rejected
+    {
+      return find_way(() => route.plan(meter.catalog, meter.position, defaults, avoid).steps)
+    } catch why {
+      parking.note_no_route(why)
     }
-
-    fall_back(meter, parking.trail)
   }
-}
 
-fn fall_back(meter: Meter, trail: Trail) -> List<Choice>? {
+  trail = parking.trail
   find_way(() => fallback.next_steps(meter.catalog, meter.position, trail))
 }
 

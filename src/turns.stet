@@ -146,7 +146,7 @@ pub fn serve(edit connection: Connection, edit meter: Meter, timing: Timing) {
     invariant after Bench.line returned _ { Connection.wait_for_input_or called }
     invariant is_awaited_at_shutdown()
     invariant Link.change never failed  // A search doesn't always find this by itself.
-    invariant parking.delay is none or parking.delay == timing.park_after
+    invariant parking.delay == timing.park_after
 
     if parking.since != meter.used_at {
       parking = Parking { since: meter.used_at, delay: timing.park_after }
@@ -181,7 +181,8 @@ pub fn serve(edit connection: Connection, edit meter: Meter, timing: Timing) {
       }
 
       left_at = copy meter.position
-      park(edit meter, edit link, edit connection, edit parking)
+      progress = park(edit meter, edit link, edit connection, edit parking)
+      parking.note_progress(progress)
       if meter.position != left_at { last_turn = none }  // There's no setup left to pause for.
       continue
     }
