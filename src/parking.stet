@@ -17,6 +17,12 @@ type Stage = to_defaults | falling_back(why: LogLine) | over
 // What came of one route. Only `still_due` leaves parking to go on: it gave way, or has more to do.
 type Progress = still_due | not_needed | parked | failed(why: LogLine)
 
+fn Parking.new(delay: Duration?, since: MonotonicTime) -> Parking { Parking { delay, since } }
+
+fn Parking.restart_if_used(edit self, used_at: MonotonicTime) {
+  if used_at != @since { self = Parking(@delay, used_at) }
+}
+
 fn Parking.is_pending(self) -> Bool { @delay is not none and @stage is not :over }
 
 // How long it is until parking is due.

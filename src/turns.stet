@@ -140,7 +140,7 @@ pub fn serve(edit connection: Connection, edit meter: Meter, timing: Timing) {
   }
 
   var link = Link(timing.reply_timeout), last_turn: LastTurn? = none
-  var parking = Parking { since: meter.used_at, delay: timing.park_after }
+  var parking = Parking(timing.park_after, meter.used_at)
   while not listener.is_draining() {
     invariant after carry_out returned _ { Bench.answer called }
     invariant after Bench.line returned _ { Connection.wait_for_input_or called }
@@ -148,10 +148,7 @@ pub fn serve(edit connection: Connection, edit meter: Meter, timing: Timing) {
     invariant Link.change never failed  // A search doesn't always find this by itself.
     invariant parking.delay == timing.park_after
 
-    if parking.since != meter.used_at {
-      parking = Parking { since: meter.used_at, delay: timing.park_after }
-    }
-
+    parking.restart_if_used(meter.used_at)
     if is_stopping() { return connection.mark_idle() }
 
     until_ping = ping_interval - (Clock.monotonic() - link.idle_since)
@@ -180,10 +177,9 @@ pub fn serve(edit connection: Connection, edit meter: Meter, timing: Timing) {
         continue
       }
 
-      left_at = copy meter.position
       progress = park(edit meter, edit link, edit connection, edit parking)
       parking.note_progress(progress)
-      if meter.position != left_at { last_turn = none }  // There's no setup left to pause for.
+      if parking.trail.has_moved { last_turn = none }  // There's no setup left to pause for.
       continue
     }
 
