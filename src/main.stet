@@ -20,7 +20,17 @@ claim never uses link.Link.measure except [meter.Meter.measure]
 
 // A change is either for a script, or parking's.
 claim never uses meter.Meter.change except [meter.Meter.set_up, turns.park]
-claim never uses turns.park except [turns.serve]
+claim never uses turns.park except [turns.park_when_due]
+
+// A script's changes and measurements are for its turn, or in its hold.
+claim never uses meter.Meter.set_up except [turns.carry_out]
+claim never uses meter.Meter.measure_in except [turns.carry_out]
+claim never uses turns.carry_out except [turns.serve_line, turns.serve_holder]
+
+// Those two jobs and parking are only taken up by `serve`, whose claims say when.
+claim never uses turns.serve_line except [turns.serve]
+claim never uses turns.serve_holder except [turns.serve]
+claim never uses turns.park_when_due except [turns.serve]
 
 // The record of its settings starts from what the instrument says as it dials in.
 claim never uses meter.Meter.new except [instrument.read_table]
@@ -32,11 +42,9 @@ claim never uses bench.Bench.forget except [script.handle_connection]
 
 // An answer comes from the turns, or says that the instrument was lost or the hold has ended.
 claim never uses bench.Bench.answer except [turns.serve, bench.Bench.detach, bench.Bench.end_hold]
-claim never uses meter.Meter.measure_in except [turns.serve]
 
 // Only a turn begins a hold, so none can begin during another's. Its script or the turns end it.
-claim never uses meter.Meter.set_up except [turns.serve]
-claim never uses bench.Bench.begin_hold except [turns.serve]
+claim never uses bench.Bench.begin_hold except [turns.serve_line]
 claim never uses bench.Bench.end_hold except [turns.serve, script.leave]
 
 data Options is cli.Cli {

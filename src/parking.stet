@@ -60,7 +60,29 @@ fn Parking.note_progress(edit self, progress: Progress) {
   @stage = :over
 }
 
-// Tries one route.
+// Tries one route if parking is due, and otherwise waits until it is.
+fn park_when_due(
+  edit meter: Meter,
+  edit link: Link,
+  edit connection: Connection,
+  round: Round,
+  edit parking: Parking,
+) {
+  proved require parking.since == meter.used_at
+
+  // It needs the option, and all of that time since the last use that's on record.
+  claim before park(meter: parked) {
+    (old parking).delay is some(delay)
+      and last Clock.monotonic returned now
+      and now - parked.used_at >= delay
+  }
+
+  time_left = parking.time_left(Clock.monotonic())
+  if time_left > 0s { return await_work(edit connection, round, time_left) }
+  progress = park(edit meter, edit link, edit connection, edit parking)
+  parking.note_progress(progress)
+}
+
 fn park(
   edit meter: Meter,
   edit link: Link,

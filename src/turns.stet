@@ -1,5 +1,6 @@
-// Gives the requests their turns at the instrument.
-part parking
+// Decides what the instrument does next. In each round of `serve`, it's pinged, or else it works
+// for its holder (holder.stet), for the requests in line (line.stet) or on parking (parking.stet).
+part holder, line, parking
 
 import cores
 import shared_state
@@ -28,12 +29,23 @@ pub data Timing {
   park_after: Duration?,  // With none, the instrument is never parked.
 }
 
+// What one round saw on the bench, and how long it may wait.
+data Round { line: List<Request>, newest: Ticket, hold: Hold?, until_ping: Duration }
+
 spec fn is_awaited_at_shutdown() -> Bool {
   after Connection.mark_idle returned _ { Link.ping returned _ }
 }
 
+spec fn is_just_read(round: Round) -> Bool {
+  last Bench.line(state) returned requests
+    and identical(round.line, requests)
+    and round.hold == state.hold
+}
+
 // Returns at a shutdown, and fails when the instrument is lost.
 pub fn serve(edit connection: Connection, edit meter: Meter, timing: Timing) {
+  // ## The connection
+
   // Every line goes through one Link, so no two commands have the same number.
   claim Link.new.calls.size <= 1
   claim never uses Connection.send except [Link.change, Link.measure, Link.ping]
@@ -51,82 +63,32 @@ pub fn serve(edit connection: Connection, edit meter: Meter, timing: Timing) {
     after Bench.line returned _ { Connection.wait_for_input_or called }
   }
 
-  // Once a request has waited for the limit, no later one is given a turn.
-  claim never uses Meter.measure_in except [take_turn, measure_for_holder]
-  claim before take_turn(request: served) {
-    last Bench.line returned requests
-      and last schedule.choose(now: now) returned _
-      and every waiting in requests {
-        if now - waiting.asked_at >= timing.max_wait { served.ticket <= waiting.ticket }
-      }
+  // ## Which job is done
+
+  // Only a job waits for work, since it knows for how long that may be.
+  claim never uses await_work except [serve_holder, serve_line, park_when_due]
+
+  // During a hold, the instrument only works for its holder, and it does that at no other time.
+  claim before serve_holder(round: seen, hold: current) {
+    is_just_read(seen) and seen.hold == current
   }
 
-  // A turn knows of every earlier request that it passes, and of their limit.
-  claim before take_turn(request: served, passed: passed, max_wait: limit) {
-    limit == timing.max_wait and last Bench.line returned requests and every waiting in requests {
-      waiting.ticket >= served.ticket or any known in passed { identical(known, waiting) }
-    }
-  }
-
-  // That goes by the clock after every search, unless the turn is the oldest request's anyway.
-  claim before take_turn(request: served) {
-    (last Bench.line returned requests
-        and every waiting in requests { served.ticket <= waiting.ticket })
-      or after run_search returned _ { schedule.choose called }
-  }
-
-  claim before schedule.choose(now: now) {
-    last Clock.monotonic returned time
-      and time == now
-      and after run_search returned _ { Clock.monotonic called }
-  }
-
-  // During a hold, the instrument is only changed and read for measurements in that hold, and
-  // those are taken at no other time.
-  claim never uses Meter.set_up except [take_turn, measure_for_holder]
-  claim before take_turn(request: served) {
-    last Bench.line(state) returned _
-      and state.hold is none
-      and served.purpose is not :measure_in(_)
-  }
-
-  claim before measure_for_holder(request: served, hold: current) {
-    last Bench.line(state) returned requests
-      and state.hold == current
-      and served.purpose == :measure_in(current.ticket)
-      and any waiting in requests { identical(waiting, served) }
-  }
-
-  // A hold only begins when its own turn has set the instrument up.
-  claim before Bench.begin_hold(_, ticket) {
-    last take_turn(request: served) returned :ready and served.ticket == ticket
-  }
-
-  // Unless it's held, the instrument is never left idle past anyone's limit.
-  claim before await_request(timeout: timeout) {
-    last Bench.line returned requests and every waiting in requests {
-      last Clock.monotonic returned now and now - waiting.asked_at + timeout <= timing.max_wait
-    }
+  claim before serve_line(round: seen, timing: given) {
+    is_just_read(seen) and seen.hold is none and given == timing
   }
 
   // Parking is only taken up while nobody is waiting or holding. So once it has given way, it
-  // doesn't go on until the line is empty.
-  claim before park {
-    last Bench.line(state) returned requests and requests.is_empty() and state.hold is none
+  // doesn't go on until the line is empty. Its delay is the option's.
+  claim before park_when_due(round: seen, parking: given) {
+    is_just_read(seen)
+      and seen.line.is_empty()
+      and seen.hold is none
+      and given.delay == timing.park_after
   }
 
-  // It needs the option, and all of that time since the last use that's on record.
-  claim before park(meter: parked) {
-    timing.park_after is some(delay)
-      and last Clock.monotonic returned now
-      and now - parked.used_at >= delay
-  }
+  // ## Who gets the answer
 
-  // A turn is for a request in line, and its outcome goes to that ticket before the next turn.
-  claim before take_turn(request: served) {
-    last Bench.line returned requests and any waiting in requests { identical(waiting, served) }
-  }
-
+  // An outcome goes to the ticket that it's for, before the next round.
   claim before Bench.line {
     after carry_out returned _ { Bench.answer called }
   }
@@ -153,153 +115,42 @@ pub fn serve(edit connection: Connection, edit meter: Meter, timing: Timing) {
 
     until_ping = ping_interval - (Clock.monotonic() - link.idle_since)
     if until_ping <= 0s {
-      if not parking.is_pending() { connection.mark_idle() }  // A shutdown needn't wait for this.
-      link.ping(edit connection)
+      ping(edit link, edit connection, parking)
       continue
     }
 
-    (line, newest, hold) =
-      shared_state.read(Shared, state => (state.line(), state.last_ticket, state.hold))
-    if hold is some(current) {
-      if line.first_where(waiting => waiting.purpose is :measure_in(_)) is some(request) {
-        measure_for_holder(edit meter, edit link, edit connection, request, current)
-      } else {
-        await_holder(edit connection, newest, current, until_ping)
-      }
-
-      continue
-    }
-
-    if line.is_empty() {
-      until_parking = parking.time_left(Clock.monotonic())
-      if until_parking > 0s {
-        await_request(edit connection, newest, min(until_parking, until_ping))
-        continue
-      }
-
-      progress = park(edit meter, edit link, edit connection, edit parking)
-      parking.note_progress(progress)
+    round = read_round(until_ping)
+    if round.hold is some(hold) {
+      serve_holder(edit meter, edit link, edit connection, round, hold)
+    } else if round.line.is_empty() {
+      park_when_due(edit meter, edit link, edit connection, round, edit parking)
       if parking.trail.has_moved { last_turn = none }  // There's no setup left to pause for.
-      continue
-    }
-
-    plan = next_plan(meter, line, timing.max_wait) catch Unroutable { index, why } {
-      check_silence(edit connection)
-      answer(line[index].ticket, :no_route(why))
-      continue
-    }
-
-    pause = last_turn.map(
-      last => schedule.pause(line, plan, last, Clock.monotonic(), timing.linger, timing.max_wait)
-    ) else 0s
-    if pause > 0s {
-      await_request(edit connection, newest, min(pause, until_ping))
-      continue
-    }
-
-    request = line[plan.index]
-    prove every at in plan.index..line.size { request.ticket <= line[at].ticket }
-    outcome = take_turn(
-      edit meter,
-      edit link,
-      edit connection,
-      plan.route,
-      request,
-      line[..plan.index],
-      timing.max_wait,
-    )
-    if outcome is :ready { begin_hold(edit connection, request.ticket) }
-    answer(request.ticket, :served(outcome))
-    last_turn = if request.purpose is :hold(_) {
-      none  // No pause follows a hold.
     } else {
-      LastTurn { ticket: request.ticket, ended_at: Clock.monotonic() }
+      serve_line(edit meter, edit link, edit connection, round, edit last_turn, timing)
     }
   }
+}
+
+// A shutdown needn't wait for a ping, but it does while parking is still to come. That dates from
+// when only parking's changes were kept clear of the idle mark. They don't depend on it, since the
+// ping's reply clears the mark, but it's now a rule in NOTES.md.
+fn ping(edit link: Link, edit connection: Connection, parking: Parking) {
+  if not parking.is_pending() { connection.mark_idle() }
+  link.ping(edit connection)
+}
+
+fn read_round(until_ping: Duration) -> Round {
+  shared_state.read(Shared, state => Round {
+    line: state.line(),
+    newest: state.last_ticket,
+    hold: state.hold,
+    until_ping,
+  })
 }
 
 fn is_stopping() -> Bool { shared_state.read(Shared, state => state.is_stopping) }
 
-fn begin_hold(edit connection: Connection, ticket: Ticket) {
-  check_silence(edit connection)  // If nothing had to change, a hang-up hasn't been noticed yet.
-  if is_stopping() { fail EndReason.draining }
-  shared_state.change(Shared, (state, _) => state.begin_hold(ticket, Clock.monotonic()))
-}
-
-fn end_hold(hold: Hold) {
-  shared_state.change(Shared, (state, tx) => state.end_hold(edit tx, hold.ticket))
-}
-
-// Waits as `await_request` does, but only while the hold lasts, and ends it if its time is up.
-fn await_holder(edit connection: Connection, newest: Ticket, hold: Hold, timeout: Duration) {
-  claim before end_hold { last Clock.monotonic returned now and now >= hold.ends_at }
-
-  time_left = max(hold.ends_at - Clock.monotonic(), 0s)
-  await_work(edit connection, newest, hold, min(time_left, timeout))
-  if Clock.monotonic() >= hold.ends_at { end_hold(hold) }
-}
-
-// If the measurement doesn't fit, it ends the hold, and that answers it.
-fn measure_for_holder(
-  edit meter: Meter,
-  edit link: Link,
-  edit connection: Connection,
-  request: Request,
-  hold: Hold,
-) {
-  claim if succeeds { Link.change never failed }
-  claim if succeeds {
-    after carry_out returned _ { Bench.answer called }
-  }
-
-  // It's only begun if, by the clock after the search, its changes would be over within the hold.
-  claim before carry_out(first_route: way, request: served, limit: limit) {
-    identical(served, request)
-      and limit is :within(same)
-      and same == hold
-      and last Clock.monotonic returned now
-      and way.time < hold.ends_at - now
-      and after run_search returned _ { Clock.monotonic called }
-  }
-
-  check_silence(edit connection)
-  if Clock.monotonic() >= hold.ends_at { return end_hold(hold) }
-  way = run_search(
-    () => route.plan(meter.catalog, meter.position, request.wanted)
-  ) catch NoRoute(why) {
-    return answer(request.ticket, :no_route(why))
-  }
-
-  if not schedule.fits(way, hold, Clock.monotonic()) { return end_hold(hold) }
-  outcome = carry_out(edit meter, edit link, edit connection, way, request, :within(hold))
-  answer(request.ticket, :served(outcome))
-}
-
-fn take_turn(
-  edit meter: Meter,
-  edit link: Link,
-  edit connection: Connection,
-  first_route: Route,
-  request: Request,
-  passed: [Request],
-  max_wait: Duration,
-) -> Outcome {
-  claim before carry_out(request: served, limit: limit) {
-    identical(served, request)
-      and limit is :passing(known, known_wait)
-      and identical(known, passed)
-      and known_wait == max_wait
-  }
-
-  carry_out(
-    edit meter,
-    edit link,
-    edit connection,
-    first_route,
-    request,
-    :passing(passed, max_wait),
-  )
-}
+// ## Carrying out a request
 
 // What leaves a request only so much time: the older ones that it passes, or the hold that it's in.
 type Limit = passing([Request], max_wait: Duration) | within(Hold)
@@ -380,58 +231,21 @@ fn may_go_around(rejected: Choice, wanted: Setup, avoid: [Choice]) -> Bool {
   wanted[rejected.setting] != rejected.value and avoid.size < max_routes_per_turn
 }
 
-// Waits for a request that's later than `newest`, for up to `timeout`.
-fn await_request(edit connection: Connection, newest: Ticket, timeout: Duration) {
-  await_work(edit connection, newest, none, timeout)
-}
+// ## For every job
 
-// The connection isn't marked idle for this wait, since the mark would last through the next
-// command. The wait ends at a shutdown instead.
-fn await_work(edit connection: Connection, newest: Ticket, hold: Hold?, timeout: Duration) {
+// Waits until the bench has changed since `round` saw it, for up to `timeout`, and not past the
+// next ping. The connection isn't marked idle for this wait, since the mark would last through the
+// next command. The wait ends at a shutdown instead.
+fn await_work(edit connection: Connection, round: Round, timeout: Duration) {
+  claim before Connection.wait_for_input_or(timeout: waited) { waited <= timeout }
+
   event = connection.wait_for_input_or(
     work_changed,
-    timeout,
-    () => shared_state.read(Shared, state => state.has_changed_since(newest, hold)),
+    min(timeout, round.until_ping),
+    () => shared_state.read(Shared, state => state.has_changed_since(round.newest, round.hold)),
   )
 
   if event is :input { fail Broken.bad_reply }  // The instrument only speaks when it's spoken to.
-}
-
-// A search can be long, so the clock is read after it.
-fn next_plan(meter: Meter, line: [Request], max_wait: Duration) -> Plan {
-  claim if succeeds {
-    last schedule.choose(now: now) returned chosen
-      and result.index == chosen
-      and every passed in line[..chosen] { now - passed.asked_at < max_wait }
-  }
-
-  // Routes are never compared past anyone's limit.
-  claim never uses schedule.closest except [find_closest]
-  claim before find_closest(time_limit: time_limit) {
-    if time_limit > 0s {
-      last Clock.monotonic returned now
-        and every waiting in line { now - waiting.asked_at + time_limit <= max_wait }
-    }
-  }
-
-  favorite = find_closest(meter, line, schedule.time_left(line, Clock.monotonic(), max_wait))
-    else run_search(() => schedule.plan_for(meter.catalog, meter.position, line, 0))
-  index = schedule.choose(line, favorite, Clock.monotonic(), max_wait)
-  if index == favorite.index { return favorite }
-  found = run_search(() => schedule.plan_for(meter.catalog, meter.position, line, index))
-  Plan { index, route: found.route }
-}
-
-// Returns none if the time runs out. So once a request is overdue, no time is spent on any but the
-// oldest, not even to refuse it.
-fn find_closest(meter: Meter, line: [Request], time_limit: Duration) -> Plan? {
-  if time_limit <= 0s { return none }
-  tasks.limit_waits(
-    time_limit,
-    () => run_search(() => schedule.closest(meter.catalog, meter.position, line, time_limit)),
-  ) catch EndReason.draining {
-    return none
-  }
 }
 
 // The search runs beside the scripts' tasks, so that it doesn't hold them up. It fails with
