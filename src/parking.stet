@@ -60,7 +60,7 @@ fn Parking.note_progress(edit self, progress: Progress) {
   @stage = :over
 }
 
-// Tries one route if parking is due, and otherwise waits until it is.
+// Takes parking further if it's due, and otherwise waits until it is.
 fn park_when_due(
   edit meter: Meter,
   edit link: Link,
@@ -77,12 +77,17 @@ fn park_when_due(
       and now - parked.used_at >= delay
   }
 
+  // It measures nothing, and leaves the line, the answers and the hold alone.
+  claim never uses Link.measure
+  claim never uses shared_state.change
+
   time_left = parking.time_left(Clock.monotonic())
   if time_left > 0s { return await_work(edit connection, round, time_left) }
   progress = park(edit meter, edit link, edit connection, edit parking)
   parking.note_progress(progress)
 }
 
+// Tries one route, and gives way before each change if the bench isn't idle.
 fn park(
   edit meter: Meter,
   edit link: Link,
@@ -95,10 +100,6 @@ fn park(
       and (after Link.change returned _ { Bench.is_idle called })
       and after find_way returned _ { Bench.is_idle called }
   }
-
-  // It measures nothing, and leaves the line, the answers and the hold alone.
-  claim never uses Link.measure
-  claim never uses shared_state.change
 
   // It neither restarts the count nor alters its length.
   claim meter.used_at == old meter.used_at
