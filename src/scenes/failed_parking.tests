@@ -43,7 +43,7 @@ test "a default that's rejected isn't tried again until the instrument has been 
     dial_in(shutter_only, "shutter=open")
     expect_command_at(since, 500ms, "set 1 shutter=closed")
     expect exchange("meter", "rejected 1 stuck\n", 2s) == ""
-    expect parking_log(since) == ["couldn't park the instrument: it rejected shutter=closed: stuck"]
+    expect parking_log(since) == stuck_log("shutter=closed")
     expect post("ann", "set shutter=open\nmeasure\n") == "ok\n"
     expect post("meter", "") == "measure 2\n"
     expect_command_at(reply_last("reading 2 5"), 500ms, "set 3 shutter=closed")
